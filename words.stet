@@ -1,0 +1,83 @@
+// The test for word boundaries that's used unless the caller brings one.
+import unicode
+
+// What a character does in a word. An `attached` one, such as an accent, belongs to the character
+// before it.
+type Role = letter | digit | attached | flag_half | other
+
+// Returns whether a passage may start or end at byte `at`.
+pub fn is_boundary(text: Str, at: Int) -> Bool {
+  if not text.is_boundary(at) { return false }
+  (next, next_size) = text.bytes.decode_char(at) else return true
+  if at == 0 { return true }
+
+  // Returning before the search backward keeps a long run of accents from taking quadratic time.
+  if role(next) == :attached { return false }
+  (previous, previous_at) =
+    base_before(text, at) else return starts_grapheme(text[..at + next_size], at)
+
+  if is_same_word(role(previous), role(next)) { return false }
+  if is_link(text, previous, previous_at, at) or is_link(text, next, at, at + next_size) {
+    return false
+  }
+
+  // This keeps CR LF and joined emoji whole. It's given just the two neighbors, because it would
+  // otherwise read back through a whole run of emoji.
+  starts_grapheme(text[previous_at..at + next_size], at - previous_at)
+}
+
+fn starts_grapheme(text: Str, at: Int) -> Bool { unicode.grapheme_start(text, at) == at }
+
+// A run of flags counts as one word, because only counting from its start could tell them apart.
+table is_same_word(previous: Role, next: Role) -> Bool {
+  :letter or :digit | :letter or :digit => true
+  :flag_half        | :flag_half        => true
+  _                 | _                 => false
+}
+
+// Whether the character at start..end joins its neighbors, as in "don't", "3.14" and "1,000".
+fn is_link(text: Str, char: Char, start: Size, end: Size) -> Bool {
+  joined: Role = match char {
+    '\'' | '’' => :letter
+    '.' | ',' => :digit
+    else => return false
+  }
+
+  (previous, _) = base_before(text, start) else return false
+  (next, _) = text.bytes.decode_char(end) else return false
+  role(previous) == joined and role(next) == joined
+}
+
+// Returns the last character before `at` that isn't attached to another, and where it starts.
+fn base_before(text: Str, at: Size) -> (Char, Size)? {
+  var rest = text[..at]
+  while rest.next_back() is some(char) {
+    if role(char) != :attached { return (char, rest.size) }
+  }
+
+  none
+}
+
+fn role(char: Char) -> Role {
+  match char {
+    'a'..='z' | 'A'..='Z' => :letter
+    '0'..='9' => :digit
+    '_' => :letter
+    '\u{0}'..='\u{7f}' => :other
+    '\u{200b}' => :other  // Unlike other invisible characters, a zero-width space ends a word.
+    '\u{1f1e6}'..='\u{1f1ff}' => :flag_half
+    '\u{1f3fb}'..='\u{1f3ff}' => :attached  // These are the skin tones of emoji.
+    '\u{ff9e}' | '\u{ff9f}' => :attached    // Unicode files these two Japanese marks as letters.
+    else => match unicode.category(char) {
+      :nonspacing_mark | :spacing_mark | :enclosing_mark | :format => :attached
+      :decimal_number => :digit
+      else => if unicode.is_letter(char) and not is_unspaced(char) { :letter } else { :other }
+    }
+  }
+}
+
+// These scripts put no spaces between words, and finding the words would take a dictionary. Each
+// character stands alone, or else a match would be widened to its whole sentence.
+fn is_unspaced(char: Char) -> Bool {
+  unicode.script(char) is :han | :hiragana | :thai | :lao | :khmer | :myanmar
+}

@@ -1,0 +1,66 @@
+import unicode
+
+// Puts a bar at each boundary inside the text.
+fn divided(text: Str) -> Text {
+  var output = ""
+  for (at, char) in unicode.char_indices(text) {
+    if at > 0 and is_boundary(text, at) { output.add("|") }
+    output.push_char(char)
+  }
+
+  output
+}
+
+test "spaces and punctuation separate words" {
+  expect divided("Net-30, (see max_fee).") == "Net|-|30|,| |(|see| |max_fee|)|."
+  expect divided("a\r\nb\u{200b}c") == "a|\r\n|b|\u{200b}|c"
+}
+
+test "an apostrophe joins letters, and a point or a comma joins digits" {
+  expect divided("don't l’été 'no'") == "don't| |l’été| |'|no|'"
+  expect divided("$1,000.50, 2. a.b") == "$|1,000.50|,| |2|.| |a|.|b"
+}
+
+test "accents and soft hyphens stay in their words" {
+  expect divided("Jose\u{301}'s co\u{ad}op") == "Jose\u{301}'s| |co\u{ad}op"
+  expect divided("Привет नमस्ते 한국어") == "Привет| |नमस्ते| |한국어"
+}
+
+test "a script without spaces has a boundary at each character" {
+  expect divided("東京のコーヒー") == "東|京|の|コーヒー"
+  expect divided("น้ำดี") == "น้ำ|ดี"
+}
+
+test "a sign that prefixes a number stays with it, even at the start of the text" {
+  expect divided("\u{600}1 \u{600}2") == "\u{600}1| \u{600}2"
+}
+
+test "emoji stay whole" {
+  expect divided("👩🏽\u{200d}🚀👍🏽🇫🇷🇯🇵!") == "👩🏽\u{200d}🚀|👍🏽|🇫🇷🇯🇵|!"
+}
+
+test "both ends are boundaries, and nothing outside the text or inside a character is" (
+  text: Text,
+) {
+  expect is_boundary(text, 0) and is_boundary(text, text.size)
+  for at in -1..=text.size + 1 {
+    if not text.is_boundary(at) { expect not is_boundary(text, at) }
+  }
+}
+
+// There's a character for each of Unicode's rules about graphemes.
+const awkward: Str = "a1'\r\n\u{301}\u{200c}\u{200d}\u{fe0f}\u{600}\u{1100}\u{1161}\u{11a8}क\u{94d}\u{e33}\u{ff9e}👩🏽🇫ក\u{17d2}"
+
+test "no run of four awkward characters has a boundary inside a grapheme" {
+  chars = awkward.char_list()
+  for number in 0..chars.size.pow(4) {
+    var text = ""
+    for place in 0..4 {
+      text.push_char(chars[number / chars.size.pow(place) % chars.size])
+    }
+
+    for (at, _) in unicode.char_indices(text) {
+      if is_boundary(text, at) { expect text[unicode.grapheme_start(text, at)..at] == "" }
+    }
+  }
+}
