@@ -1,0 +1,84 @@
+import excerpts { BadMatch, Match, Passage, pick }
+import text_search
+
+fn search(text: Str, query: Str) -> List<Match<Text>> {
+  query.words().list().flat_map(word => {
+    text_search.find_all(text, word)
+      .map(at => Match<Text> { term: word, start: at.start, end: at.end })
+  })
+}
+
+fn shown(text: Str, passages: [Passage<Text>]) -> List<Text> {
+  passages.map(passage => copy text[passage.span.start..passage.span.end])
+}
+
+const mail: Str = "The invoice is late. Please pay the invoice by Friday, or a late fee applies."
+
+test "the first passage is the shortest of those with the most terms" {
+  matches = search(mail, "invoice late pay")
+  expect shown(mail, pick(mail, matches, 80)) == ["invoice is late. Please pay"]
+  expect shown(mail, pick(mail, matches, 27)) == ["invoice is late. Please pay"]
+}
+
+test "a tie goes to the earlier passage" {
+  passages = pick(mail, search(mail, "invoice late pay"), 26, count: 9)
+  expect shown(mail, passages) == ["invoice is late", "pay the invoice", "late"]
+  expect passages[1].terms == Set.of(["pay", "invoice"])
+}
+
+test "a match is widened to its word before it's measured" {
+  text = "unpaid or paid"
+  expect shown(text, pick(text, search(text, "pai"), 6, count: 9)) == ["paid", "unpaid"]
+}
+
+test "a match that's too long is left out, and doesn't spoil the others" {
+  text = "unpaid or paid"
+  expect shown(text, pick(text, search(text, "pai"), 5, count: 9)) == ["paid"]
+  expect pick(text, search(text, "pai"), 3).is_empty()
+}
+
+test "the caller can say what a word is" {
+  text = "see a/b.txt, then"
+  passages = pick(text, search(text, "txt"), 20, is_boundary: (whole, at) => {
+    whole[at] == ' ' or whole[at - 1] == ' '
+  })
+
+  expect shown(text, passages) == ["a/b.txt,"]
+}
+
+type Risk = indemnity | penalty
+
+test "a term can be a variant or a borrowed string" {
+  risks = [
+    Match { term: Risk.penalty, start: 0, end: 1 },
+    Match { term: Risk.indemnity, start: 2, end: 3 },
+  ]
+  expect pick("p i", risks, 3)[0].terms == Set.of(Risk.all)
+
+  borrowed = "p i".words().map(word => Match { term: word, start: 0, end: 1 })
+  expect pick("p i", borrowed, 3)[0].terms.size == 2
+}
+
+test "no matches, or only empty ones, give no passages" {
+  expect pick("", List<Match<Int>>(), 10).is_empty()
+  expect pick("word", [Match { term: 1, start: 2, end: 2 }], 10).is_empty()
+}
+
+test "the largest limit and count mean no limit" {
+  expect pick(mail, search(mail, "late"), 1 << 56, count: 1 << 56).size == 2
+}
+
+test "a match that isn't a range of the text is refused" {
+  (start, end) =
+    each((-1, 1), (0, 6), (2, 1), (0, 4), (4, 5), (9, 9), (Int.min_value(), Int.max_value()))
+  expect pick("café", [Match { term: 1, start, end }], 10) fails BadMatch { start, end }
+}
+
+test "the same bad match is reported in either order" {
+  matches: List<Match<Int>> = [
+    Match { term: 1, start: 7, end: 9 },
+    Match { term: 1, start: 2, end: 8 },
+  ]
+  expect pick("abc", matches, 10) fails BadMatch { start: 2, end: 8 }
+  expect pick("abc", matches.reversed(), 10) fails BadMatch { start: 2, end: 8 }
+}
