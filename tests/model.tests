@@ -1,0 +1,88 @@
+// Compares the package with a model that tries every word-aligned window.
+import excerpts { Match, Span, pick }
+import random
+
+type Term = Int where 0 <= it <= 4
+
+// `edges` lists, in order, every offset at which a passage may start or end.
+data Case { text: Text, edges: List<Size>, matches: List<Match<Term>>, limit: Size }
+
+// The edges are drawn apart from the text, as a caller's own test could put them anywhere.
+fn draw_case(edit rng: random.Rng) -> Case {
+  var text = "", offsets: List<Size> = [0]
+  for _ in 0..=rng.below(30) {
+    text.add(["a", "b", " ", "é", "東"][rng.below(5)])
+    offsets.push(text.size)
+  }
+
+  word_size = 1 + rng.below(4)
+  edges = offsets.filter(at => at == 0 or at == text.size or rng.below(word_size) == 0)
+  matches = List.filled_by(rng.below(14), _ => {
+    first = rng.below(offsets.size)
+    longest = if rng.below(4) == 0 { 12 } else { 3 }
+    last = min(first + rng.below(longest), offsets.size - 1)
+    Match<Term> { term: rng.below(5), start: offsets[first], end: offsets[last] }
+  })
+
+  Case { text, edges, matches, limit: rng.below(text.size + 2) }
+}
+
+// A window with aligned ends holds a widened match just when it holds the match itself, so the
+// model doesn't have to widen anything to count terms.
+fn Case.matches_in(self, window: Span) -> List<Match<Term>> {
+  @matches.filter(each => window.start <= each.start < each.end <= window.end)
+}
+
+fn Case.terms_in(self, window: Span) -> Set<Term> {
+  Set.of(@matches_in(window).map(each => each.term))
+}
+
+fn Case.model(self) -> List<Span> {
+  var windows = List<Span>()
+  for start in @edges {
+    for end in @edges {
+      if start < end <= start + @limit { windows.push(Span { start, end }) }
+    }
+  }
+
+  windows.retain(window => @terms_in(window).size > 0)
+  windows.sort_by(window => (-@terms_in(window).size, window.end - window.start, window.start))
+
+  var chosen = List<Span>()
+  for window in windows {
+    if chosen.all(other => other.end <= window.start or window.end <= other.start) {
+      chosen.push(window)
+    }
+  }
+
+  chosen
+}
+
+fn Case.picked(self, count: Size) -> List<excerpts.Passage<Term>> {
+  pick(@text, @matches, @limit, count, is_boundary: (_, at) => @edges.has(at))
+}
+
+// Each seed stands for several cases, since one run of a test is cheap.
+fn draw_cases(seed: u32) -> List<Case> {
+  var rng = random.new(seed)
+  List.filled_by(20, _ => draw_case(edit rng))
+}
+
+test "the passages are those that trying every word-aligned window gives" (seed: u32) {
+  for case in draw_cases(seed) {
+    expected = case.model()
+    passages = case.picked(99)
+    expect passages.map(passage => passage.span) == expected
+    expect passages.map(passage => passage.terms) == expected.map(span => case.terms_in(span))
+    expect case.picked(2) == passages.first_items(2)
+  }
+}
+
+test "the order of the matches doesn't matter, and nor do repeats" (seed: u32) {
+  var rng = random.new(seed)
+  for case in draw_cases(seed) {
+    var matches = case.matches + case.matches.first_items(3)
+    rng.shuffle(edit matches)
+    expect Case { ..case, matches }.picked(99) == case.picked(99)
+  }
+}
