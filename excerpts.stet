@@ -16,7 +16,16 @@ pub type Span = span.Span
 pub data Match<Term> { term: Term, start: Int, end: Int }
 
 // `terms` has each term with a match that's wholly inside the passage.
-pub data Passage<Term: Key> { span: Span, terms: Set<Term> }
+pub data Passage<Term: Key> {
+  span: Span,
+  terms: Set<Term>,
+  highlights: List<Highlight<Term>>,  // These are in the text's order, and never overlap.
+}
+
+// A match that's been widened to whole words, or several that overlap.
+pub data Highlight<Term: Key> { span: Span, terms: Set<Term> }
+
+pub type Piece<Term: Key> = plain(Span) | highlighted(Highlight<Term>)
 
 // A match that isn't a range of the text. That usually means that its offsets count something other
 // than bytes, or came from another text, so the other matches can't be trusted either.
@@ -47,10 +56,23 @@ pub fn pick<Term: Key + Copy>(
   widening.widen(text, edit hits, is_boundary)
   windows = ranking.best_windows(hits, terms.size, Span { start: 0, end: text.size }, limit, count)
 
-  windows.map(window => {
-    inside = ranking.ending_in(hits, window.span).filter(hit => window.span.covers(hit.span))
-    Passage { span: window.span, terms: Set.of(inside.map(hit => terms[hit.term])) }
-  })
+  windows.map(window => passage_at(window.span, hits, terms))
+}
+
+// Cuts the passage into its highlights and the plain text around them, in order, for markup.
+pub fn Passage.pieces<Term: Key + Copy>(self) -> List<Piece<Term>> {
+  var pieces = List<Piece<Term>>(), at = @span.start
+  for highlight in @highlights {
+    if at < highlight.span.start {
+      pieces.push(:plain(Span { start: at, end: highlight.span.start }))
+    }
+
+    pieces.push(:highlighted(highlight))
+    at = highlight.span.end
+  }
+
+  if at < @span.end { pieces.push(:plain(Span { start: at, end: @span.end })) }
+  pieces
 }
 
 // The default test for word boundaries. A word is a run of letters, digits and underscores, with
@@ -79,4 +101,21 @@ fn number_terms<Term: Key + Copy>(matches: [Match<Term>]) -> (List<Hit>, List<Te
   }
 
   (hits, numbers.keys())
+}
+
+fn passage_at<Term: Key + Copy>(shown: Span, hits: [Hit], terms: [Term]) -> Passage<Term> {
+  var inside = ranking.ending_in(hits, shown).filter(hit => shown.covers(hit.span))
+  inside.sort_by_int(hit => hit.span.start)
+
+  var highlights = List<Highlight<Term>>()
+  for hit in inside {
+    if edit highlights.last() is some(last) and hit.span.start < last.span.end {
+      last.span.end = max(last.span.end, hit.span.end)
+      last.terms.add(terms[hit.term])
+    } else {
+      highlights.push(Highlight { span: hit.span, terms: Set.of([terms[hit.term]]) })
+    }
+  }
+
+  Passage { span: shown, terms: Set.of(inside.map(hit => terms[hit.term])), highlights }
 }

@@ -4,3 +4,6 @@ pub data Span { start: Size, end: Size } where start <= end
 pub fn Span.size(self) -> Size { @end - @start }
 
 pub fn Span.covers(self, other: Span) -> Bool { @start <= other.start and other.end <= @end }
+
+// Returns this part of the text, which has to be the text that the span came from.
+pub fn Span.of(self, text: Str) -> Str { text[@start..@end] }

@@ -9,7 +9,19 @@ fn search(text: Str, query: Str) -> List<Match<Text>> {
 }
 
 fn shown(text: Str, passages: [Passage<Text>]) -> List<Text> {
-  passages.map(passage => copy text[passage.span.start..passage.span.end])
+  passages.map(passage => copy passage.span.of(text))
+}
+
+fn marked(text: Str, passage: Passage<Text>) -> Text {
+  var output = ""
+  for piece in passage.pieces() {
+    match piece {
+      :plain(span) => output.add(span.of(text))
+      :highlighted(highlight) => output.add("[{highlight.span.of(text)}]")
+    }
+  }
+
+  output
 }
 
 const mail: Str = "The invoice is late. Please pay the invoice by Friday, or a late fee applies."
@@ -44,6 +56,18 @@ test "the caller can say what a word is" {
   })
 
   expect shown(text, passages) == ["a/b.txt,"]
+}
+
+test "each match is highlighted as a whole word" {
+  passages = pick(mail, search(mail, "voice late pay"), 80)
+  expect marked(mail, passages[0]) == "[invoice] is [late]. Please [pay]"
+}
+
+test "matches that overlap share a highlight, and those that only touch don't" {
+  text = "東京都の地図"
+  passage = copy pick(text, search(text, "東京 京都 の 図"), 80)[0]
+  expect marked(text, passage) == "[東京都][の]地[図]"
+  expect passage.highlights[0].terms == Set.of(["東京", "京都"])
 }
 
 type Risk = indemnity | penalty

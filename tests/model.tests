@@ -78,6 +78,37 @@ test "the passages are those that trying every word-aligned window gives" (seed:
   }
 }
 
+// A highlight is a run of words that matches touch. It's only cut where no match reaches across.
+fn Case.model_highlights(self, window: Span) -> List<Span> {
+  inside = @matches_in(window)
+  cuts = @edges.filter(at => not inside.any(each => each.start < at < each.end))
+  runs = List.filled_by(cuts.size - 1, i => Span { start: cuts[i], end: cuts[i + 1] })
+  runs.filter(run => inside.any(each => run.start <= each.start < run.end))
+}
+
+test "the highlights mark the matches in a passage, and the pieces make up all of it" (seed: u32) {
+  for case in draw_cases(seed) {
+    for passage in case.picked(99) {
+      expect passage.highlights.map(each => each.span) == case.model_highlights(passage.span)
+      expect passage.highlights.all(each => each.terms == case.terms_in(each.span))
+
+      var at = passage.span.start, highlights = List<excerpts.Highlight<Term>>()
+      for piece in passage.pieces() {
+        span = match piece {
+          :plain(plain) => plain
+          :highlighted(highlight) => highlight.span
+        }
+
+        if piece is :highlighted(highlight) { highlights.push(highlight) }
+        expect at == span.start < span.end
+        at = span.end
+      }
+
+      expect at == passage.span.end and highlights == passage.highlights
+    }
+  }
+}
+
 test "the order of the matches doesn't matter, and nor do repeats" (seed: u32) {
   var rng = random.new(seed)
   for case in draw_cases(seed) {
