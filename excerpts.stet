@@ -6,6 +6,7 @@ pub module
 
 import ./ranking
 import ./span
+import ./surroundings
 import ./sweep { Hit }
 import ./widening
 import ./words
@@ -15,10 +16,10 @@ pub type Span = span.Span
 // A place where a term matched. Matches may repeat, overlap and arrive in any order.
 pub data Match<Term> { term: Term, start: Int, end: Int }
 
-// `terms` has each term with a match that's wholly inside the passage.
 pub data Passage<Term: Key> {
-  span: Span,
-  terms: Set<Term>,
+  span: Span,                         // This is what to show: the core, and any context around it.
+  core: Span,                         // This is the shortest part that covers the terms.
+  terms: Set<Term>,                   // Each of these has a match that's wholly inside the core.
   highlights: List<Highlight<Term>>,  // These are in the text's order, and never overlap.
 }
 
@@ -41,6 +42,9 @@ BadMatch is Shown {
 // most distinct terms, then is the shortest, and then the earliest. Each later one is the best that
 // overlaps none of those before it.
 //
+// Once they're chosen, each gains up to `context` bytes of whole words on either side, as far as
+// the limit and its neighbors allow.
+//
 // Matches are first widened to whole words. One that's then longer than `limit` is left out, and so
 // is an empty one. `is_boundary` says whether a passage may start or end at an offset. It's only
 // asked about offsets between two characters, and has to give the same answer each time.
@@ -49,6 +53,7 @@ pub fn pick<Term: Key + Copy>(
   matches: [Match<Term>],
   limit: Size,
   count: Size = 1,
+  context: Size = 0,
   is_boundary: fn(Str, Size) -> Bool = is_word_boundary,
 ) -> List<Passage<Term>> fails BadMatch {
   check_matches(text, matches)
@@ -56,7 +61,9 @@ pub fn pick<Term: Key + Copy>(
   widening.widen(text, edit hits, is_boundary)
   windows = ranking.best_windows(hits, terms.size, Span { start: 0, end: text.size }, limit, count)
 
-  windows.map(window => passage_at(window.span, hits, terms))
+  cores = windows.map(window => window.span)
+  spans = surroundings.add_context(text, cores, limit, context, is_boundary)
+  List.filled_by(cores.size, rank => passage_at(spans[rank], cores[rank], hits, terms))
 }
 
 // Cuts the passage into its highlights and the plain text around them, in order, for markup.
@@ -103,7 +110,12 @@ fn number_terms<Term: Key + Copy>(matches: [Match<Term>]) -> (List<Hit>, List<Te
   (hits, numbers.keys())
 }
 
-fn passage_at<Term: Key + Copy>(shown: Span, hits: [Hit], terms: [Term]) -> Passage<Term> {
+fn passage_at<Term: Key + Copy>(
+  shown: Span,
+  core: Span,
+  hits: [Hit],
+  terms: [Term],
+) -> Passage<Term> {
   var inside = ranking.ending_in(hits, shown).filter(hit => shown.covers(hit.span))
   inside.sort_by_int(hit => hit.span.start)
 
@@ -117,5 +129,5 @@ fn passage_at<Term: Key + Copy>(shown: Span, hits: [Hit], terms: [Term]) -> Pass
     }
   }
 
-  Passage { span: shown, terms: Set.of(inside.map(hit => terms[hit.term])), highlights }
+  Passage { span: shown, core, terms: Set.of(inside.map(hit => terms[hit.term])), highlights }
 }

@@ -70,6 +70,34 @@ test "matches that overlap share a highlight, and those that only touch don't" {
   expect passage.highlights[0].terms == Set.of(["東京", "京都"])
 }
 
+fn with_context(text: Str, query: Str, limit: Size, context: Size) -> List<Text> {
+  pick(text, search(text, query), limit, count: 9, context).map(passage => marked(text, passage))
+}
+
+test "context is shared between the two sides, and stops at its own size or at the limit" {
+  text = "one two six ten red big old"
+  expect with_context(text, "ten", 99, 4) == ["six [ten] red"]
+  expect with_context(text, "ten", 99, 7) == ["six [ten] red"]
+  expect with_context(text, "ten", 19, 99) == ["two six [ten] red big"]
+}
+
+test "room that one side can't use goes to the other" {
+  text = "one two six ten red big old"
+  expect with_context(text, "one", 15, 99) == ["[one] two six ten"]
+  expect with_context(text, "old", 15, 99) == ["ten red big [old]"]
+}
+
+test "context doesn't open with the end of a sentence, but keeps a decimal point" {
+  expect with_context("Stop here.  We pay", "pay", 99, 7) == ["We [pay]"]
+  expect with_context("about .5 pay", "pay", 99, 3) == [".5 [pay]"]
+}
+
+test "the better passage gets the words between two, and a match in its context is highlighted" {
+  expect with_context("paying a b c pay", "pay", 13, 99) == ["a b c [pay]", "[paying]"]
+  expect with_context("a b a b c", "a", 99, 99) == ["[a] b", "[a] b c"]
+  expect pick("a b a", search("a b a", "a"), 9, context: 9)[0].highlights.size == 2
+}
+
 type Risk = indemnity | penalty
 
 test "a term can be a variant or a borrowed string" {

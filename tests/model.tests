@@ -5,7 +5,7 @@ import random
 type Term = Int where 0 <= it <= 4
 
 // `edges` lists, in order, every offset at which a passage may start or end.
-data Case { text: Text, edges: List<Size>, matches: List<Match<Term>>, limit: Size }
+data Case { text: Text, edges: List<Size>, matches: List<Match<Term>>, limit: Size, context: Size }
 
 // The edges are drawn apart from the text, as a caller's own test could put them anywhere.
 fn draw_case(edit rng: random.Rng) -> Case {
@@ -24,7 +24,8 @@ fn draw_case(edit rng: random.Rng) -> Case {
     Match<Term> { term: rng.below(5), start: offsets[first], end: offsets[last] }
   })
 
-  Case { text, edges, matches, limit: rng.below(text.size + 2) }
+  context = if rng.below(2) == 0 { 0 } else { rng.below(12) }
+  Case { text, edges, matches, limit: rng.below(text.size + 2), context }
 }
 
 // A window with aligned ends holds a widened match just when it holds the match itself, so the
@@ -59,7 +60,7 @@ fn Case.model(self) -> List<Span> {
 }
 
 fn Case.picked(self, count: Size) -> List<excerpts.Passage<Term>> {
-  pick(@text, @matches, @limit, count, is_boundary: (_, at) => @edges.has(at))
+  pick(@text, @matches, @limit, count, @context, is_boundary: (_, at) => @edges.has(at))
 }
 
 // Each seed stands for several cases, since one run of a test is cheap.
@@ -72,9 +73,25 @@ test "the passages are those that trying every word-aligned window gives" (seed:
   for case in draw_cases(seed) {
     expected = case.model()
     passages = case.picked(99)
-    expect passages.map(passage => passage.span) == expected
+    expect passages.map(passage => passage.core) == expected
     expect passages.map(passage => passage.terms) == expected.map(span => case.terms_in(span))
-    expect case.picked(2) == passages.first_items(2)
+    expect case.picked(2).map(passage => passage.core) == expected.first_items(2)
+    if case.context == 0 { expect passages.map(passage => passage.span) == expected }
+  }
+}
+
+test "even with context, no passage is too long, splits a word or overlaps another" (seed: u32) {
+  count = each(1, 2, 99)
+  for case in draw_cases(seed) {
+    passages = case.picked(count)
+    for rank, passage in passages {
+      Span { start, end } = passage.span
+      expect end - start <= case.limit
+      expect case.edges.has(start) and case.edges.has(end)
+      expect 0 <= passage.core.start - start <= case.context
+      expect 0 <= end - passage.core.end <= case.context
+      expect passages[..rank].all(other => other.span.end <= start or end <= other.span.start)
+    }
   }
 }
 
