@@ -1,0 +1,43 @@
+// Times the package on a million matches, in ordinary text and in text that's meant to be slow.
+import excerpts { Match }
+import random
+
+const size = 1_000_000
+
+fn time(name: Str, text: Str, matches: [Match<Int>], limit: Size, count: Size) {
+  start = Clock.monotonic()
+  passages = excerpts.pick(text, matches, limit, count, context: 40)
+  Console.print("{name}: {passages.size} passages in {(Clock.monotonic() - start).ms()} ms")
+}
+
+// Times a text of one repeated piece, with a match on each copy.
+fn time_repeated(name: Str, piece: Str, count: Size) {
+  matches = List.filled_by(size, i => {
+    Match { term: i % 3, start: i * piece.size, end: (i + 1) * piece.size }
+  })
+
+  time(name, piece.repeat(size), matches, 200, count)
+}
+
+fn main() {
+  var rng = random.new(1), text = "", matches = List<Match<Int>>()
+  for _ in 0..size {
+    matches.push(Match { term: rng.below(8), start: text.size + 1, end: text.size + 2 })
+    text.add("x".repeat(2 + rng.below(8)))
+    text.add(" and the ".first_bytes(1 + 4 * rng.below(3)))
+  }
+
+  rng.shuffle(edit matches)
+  for count in [1, 10, 1000] { time("words", text, matches, 200, count) }
+  time("no limit", text, matches, text.size, 10)
+  time("distinct terms", text, List.filled_by(size, i => Match { ..matches[i], term: i }), 200, 10)
+
+  nested = List.filled_by(size, i => Match { term: i % 1000, start: i, end: 2 * size - i })
+  time("nested", "a ".repeat(size), nested, 2 * size, 10)
+
+  time_repeated("one word", "a", 10)
+  time_repeated("accents", "\u{301}", 10)
+  time_repeated("flags", "🇫🇷", 10)
+  time_repeated("emoji", "👍🏽", 10)
+  time_repeated("ties", "a ", 100)
+}

@@ -1,0 +1,21 @@
+#!/bin/sh
+# Runs the benchmark, which takes a few seconds. If any of its cases took quadratic time, it would
+# need hours.
+set -e
+mkdir -p tmp
+stet build bench/main.stet -o tmp/bench
+timeout 60 tmp/bench > tmp/bench.txt
+sed 's/ in [0-9]* ms$//' tmp/bench.txt > tmp/counts.txt
+diff tmp/counts.txt - <<END
+words: 1 passages
+words: 10 passages
+words: 1000 passages
+no limit: 10 passages
+distinct terms: 10 passages
+nested: 1 passages
+one word: 0 passages
+accents: 0 passages
+flags: 0 passages
+emoji: 10 passages
+ties: 100 passages
+END
