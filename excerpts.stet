@@ -98,9 +98,14 @@ fn check_matches<Term>(text: Str, matches: [Match<Term>]) fails BadMatch {
 
 // Returns a hit for each match that isn't empty, and the terms that the hits' numbers stand for.
 fn number_terms<Term: Key + Copy>(matches: [Match<Term>]) -> (List<Hit>, List<Term>) {
+  claim every hit in result.0 { hit.term < result.1.size }
+
   var hits = List<Hit>(), numbers = Map<Term, Size>()
   hits.reserve(matches.size)
   for each in matches {
+    invariant every hit in hits { hit.term < numbers.size }
+    invariant every _, number in numbers { number < numbers.size }
+
     if each.start == each.end { continue }
     next = numbers.size
     term = numbers.get_or_insert(each.term, next)

@@ -1,6 +1,6 @@
 // Picks several windows that don't overlap.
 import ./span { Span }
-import ./sweep { Hit, Window, best_window }
+import ./sweep { Hit, Window, best_window, is_sorted_by_end }
 
 // A stretch of the text that no chosen window touches, and the best window in it.
 data Gap { span: Span, best: Window }
@@ -18,6 +18,8 @@ pub fn best_windows(
   limit: Size,
   count: Size,
 ) -> List<Window> {
+  proved require is_sorted_by_end(hits), every hit in hits { hit.term < term_count }
+
   var chosen = List<Window>(), gaps = Heap<Gap>(), unswept: List<Span> = [whole]
   for _ in 0..count {
     for span in unswept {

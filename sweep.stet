@@ -1,4 +1,6 @@
 // The minimal-window sweep. It knows nothing about text or words.
+part proofs/sweep
+
 import ./span { Span }
 import ./starts { Starts }
 
@@ -21,15 +23,107 @@ pub fn Window.beats(self, other: Window) -> Bool {
 // The best window that ends with a given hit reaches back to the latest start of each term that's
 // within the limit.
 pub fn best_window(hits: [Hit], term_count: Size, from: Size, limit: Size) -> Window? {
-  require every hit in hits { hit.term < term_count }
+  proved require is_sorted_by_end(hits), every hit in hits { hit.term < term_count }
+  claim if result is some(best) { fits(best.span, from, limit) and best.terms > 0 }
+  claim if result is some(best) { best.terms == terms_in(hits, term_count, best.span) }
+  claim if result is some(best) {
+    any hit in hits { hit.span.start == best.span.start }
+  }
+
+  claim if result is some(best) {
+    any hit in hits { hit.span.end == best.span.end }
+  }
+
+  claim is_unbeaten(result, hits, term_count, from, limit)
 
   var starts = Starts.new(term_count), best: Window? = none
-  for hit in hits {
+  spec var reached = from
+  for done, hit in hits {
+    invariant starts.latest.size == term_count
+    invariant reached == if done == 0 { from } else { max(from, hits[done - 1].span.end - limit) }
+    invariant are_latest(starts.latest, hits[..done], reached)
+    invariant if best is some(found) {
+      fits(found.span, from, limit) and 0 < found.terms <= terms_in(hits, term_count, found.span)
+    }
+
+    invariant if best is some(found) {
+      any each in hits { each.span.start == found.span.start }
+    }
+
+    invariant if best is some(found) {
+      any each in hits { each.span.end == found.span.end }
+    }
+
+    invariant is_unbeaten(best, hits[..done], term_count, from, limit)
+
+    reach = max(from, hit.span.end - limit)
+    spec before = best
     starts.add(hit.term, hit.span.start)
-    start = starts.drop_before(max(from, hit.span.end - limit)) else continue
-    window = Window { span: Span { start, end: hit.span.end }, terms: starts.terms }
-    if best is not some(other) or window.beats(other) { best = window }
+    earliest = starts.drop_before(reach)
+    spec reached = reach
+    prove are_latest(starts.latest, hits[..done + 1], reach)
+    if earliest is some(start) {
+      window = Window { span: Span { start, end: hit.span.end }, terms: starts.terms }
+      proof covers_its_terms(starts.latest, hits, done, reach, window.span)
+      if best is not some(other) or window.beats(other) { best = window }
+    }
+
+    prove every span: Span {
+      if fits(span, from, limit) {
+        holds_off(best, span, terms_in(hits[..done + 1], term_count, span))
+      }
+    } by {
+      if span.end < hit.span.end {
+        same_without_hit(hits, done, term_count, span)
+      } else {
+        covers_no_more(starts.latest, hits[..done + 1], reach, span)
+      }
+    }
   }
 
   best
+}
+
+// The claims above are written in terms of these definitions.
+
+pub spec fn is_sorted_by_end(hits: [Hit]) -> Bool {
+  every j in 0..hits.size {
+    every i in 0..j { hits[i].span.end <= hits[j].span.end }
+  }
+}
+
+pub spec fn fits(span: Span, from: Int, limit: Int) -> Bool {
+  from <= span.start and span.end - span.start <= limit
+}
+
+pub spec fn has_term(hits: [Hit], term: Int, span: Span) -> Bool {
+  any hit in hits {
+    hit.term == term and span.start <= hit.span.start and hit.span.end <= span.end
+  }
+}
+
+// The number of distinct terms that have a hit wholly inside the span.
+pub spec fn terms_in(hits: [Hit], term_count: Int, span: Span) -> Int {
+  range_list(0, term_count).count(term => has_term(hits, term, span))
+}
+
+// Whether a span that covers this many terms is no better than `best`.
+pub spec fn holds_off(best: Window?, span: Span, terms: Int) -> Bool {
+  found = best else return terms == 0
+  if found.terms != terms { return found.terms > terms }
+  (size, other_size) = (found.span.end - found.span.start, span.end - span.start)
+  size < other_size or (size == other_size and found.span.start <= span.start)
+}
+
+// Whether trying every span that fits would find none better than `best`.
+pub spec fn is_unbeaten(
+  best: Window?,
+  hits: [Hit],
+  term_count: Int,
+  from: Int,
+  limit: Int,
+) -> Bool {
+  every span: Span {
+    if fits(span, from, limit) { holds_off(best, span, terms_in(hits, term_count, span)) }
+  }
 }
