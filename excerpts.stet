@@ -85,10 +85,17 @@ pub fn Passage.pieces<Term: Key + Copy>(self) -> List<Piece<Term>> {
 // The default test for word boundaries. A word is a run of letters, digits and underscores, with
 // their accents, and "don't" and "1,000.50" are each one word. Any other character stands alone, as
 // does each one in a script without spaces, such as Chinese or Thai. It never splits an emoji.
-pub fn is_word_boundary(text: Str, at: Size) -> Bool { words.is_boundary(text, at) }
+pub fn is_word_boundary(text: Str, at: Size) -> Bool {
+  claim never panics
+  claim terminates
+
+  words.is_boundary(text, at)
+}
 
 // Reports the earliest bad match in the text, so that even a failure doesn't depend on their order.
 fn check_matches<Term>(text: Str, matches: [Match<Term>]) fails BadMatch {
+  claim fails == matches.any(each => not is_range_of(text, each.start, each.end))
+
   bad = matches.filter_map(each => {
     if text.slice(each.start, each.end) is none { some((each.start, each.end)) } else { none }
   })
@@ -99,11 +106,18 @@ fn check_matches<Term>(text: Str, matches: [Match<Term>]) fails BadMatch {
 // Returns a hit for each match that isn't empty, and the terms that the hits' numbers stand for.
 fn number_terms<Term: Key + Copy>(matches: [Match<Term>]) -> (List<Hit>, List<Term>) {
   claim every hit in result.0 { hit.term < result.1.size }
+  claim every hit in result.0 {
+    any each in matches { hit.span.end == each.end }
+  }
 
   var hits = List<Hit>(), numbers = Map<Term, Size>()
   hits.reserve(matches.size)
   for each in matches {
     invariant every hit in hits { hit.term < numbers.size }
+    invariant every hit in hits {
+      any given in matches { hit.span.end == given.end }
+    }
+
     invariant every _, number in numbers { number < numbers.size }
 
     if each.start == each.end { continue }
@@ -135,4 +149,8 @@ fn passage_at<Term: Key + Copy>(
   }
 
   Passage { span: shown, core, terms: Set.of(inside.map(hit => terms[hit.term])), highlights }
+}
+
+spec fn is_range_of(text: Str, start: Int, end: Int) -> Bool {
+  0 <= start <= end <= text.size and text.is_boundary(start) and text.is_boundary(end)
 }

@@ -12,9 +12,14 @@ pub fn is_edge(text: Str, at: Size, is_boundary: fn(Str, Size) -> Bool) -> Bool 
 // Taking the hits in order lets those in one word share a search, so each byte is tested at most
 // twice, even if the text is one long word.
 pub fn widen(text: Str, edit hits: [Hit], is_boundary: fn(Str, Size) -> Bool) {
+  proved require every hit in hits { hit.span.end <= text.size }
   claim is_sorted_by_end(hits)
   claim every hit in hits {
-    any given in old hits { hit.term == given.term }
+    any given in old hits { widens_to(text, given, hit, is_boundary) }
+  }
+
+  claim every given in old hits {
+    any hit in hits { widens_to(text, given, hit, is_boundary) }
   }
 
   hits.sort_by_int(hit => hit.span.start)
@@ -24,13 +29,29 @@ pub fn widen(text: Str, edit hits: [Hit], is_boundary: fn(Str, Size) -> Bool) {
 }
 
 fn widen_starts(text: Str, edit hits: [Hit], is_boundary: fn(Str, Size) -> Bool) {
+  proved require is_sorted_by_start(hits)
   claim hits.size == old hits.size
-    and every i in 0..hits.size { hits[i].term == (old hits)[i].term }
+  claim every i, given in old hits {
+    hits[i].term == given.term
+      and hits[i].span.end == given.span.end
+      and is_edge_before(text, hits[i].span.start, given.span.start, is_boundary)
+  }
 
   var searched = 0, edge = 0
-  for edit hit in hits {
+  for done, edit hit in hits {
+    invariant searched == if done == 0 { 0 } else { (old hits)[done - 1].span.start }
+    invariant is_edge_before(text, edge, searched, is_boundary)
+
     var at = hit.span.start
-    while at > searched and not is_edge(text, at, is_boundary) { at -= 1 }
+    while at > searched and not is_edge(text, at, is_boundary) {
+      invariant searched <= at <= hit.span.start
+      invariant every inside in at + 1..=hit.span.start {
+        not is_aligned(text, inside, is_boundary)
+      }
+
+      at -= 1
+    }
+
     if at > searched { edge = at }
     searched = hit.span.start
     hit.span.start = edge
@@ -38,20 +59,80 @@ fn widen_starts(text: Str, edit hits: [Hit], is_boundary: fn(Str, Size) -> Bool)
 }
 
 fn widen_ends(text: Str, edit hits: [Hit], is_boundary: fn(Str, Size) -> Bool) {
-  claim hits.size == old hits.size
-    and every i in 0..hits.size { hits[i].term == (old hits)[i].term }
-  claim is_sorted_by_end(hits)
+  proved require is_sorted_by_end(hits), every hit in hits { hit.span.end <= text.size }
+  claim hits.size == old hits.size and is_sorted_by_end(hits)
+  claim every i, given in old hits {
+    hits[i].term == given.term
+      and hits[i].span.start == given.span.start
+      and is_edge_after(text, hits[i].span.end, given.span.end, is_boundary)
+  }
 
   var edge = 0
   for done, edit hit in hits {
     invariant every i in 0..done { hits[i].span.end <= edge }
     invariant is_sorted_by_end(hits[..done])
+    invariant is_edge_after(
+      text,
+      edge,
+      if done == 0 { 0 } else { (old hits)[done - 1].span.end },
+      is_boundary,
+    )
 
     if hit.span.end > edge {
       edge = hit.span.end
-      while edge < text.size and not is_edge(text, edge, is_boundary) { edge += 1 }
+      while edge < text.size and not is_edge(text, edge, is_boundary) {
+        invariant hit.span.end <= edge <= text.size
+        invariant every inside in hit.span.end..edge { not is_aligned(text, inside, is_boundary) }
+
+        edge += 1
+      }
     }
 
     hit.span.end = edge
+  }
+}
+
+// The claims above are written in terms of these definitions.
+
+// It's opaque so that proofs don't wander into the caller's test.
+pub spec fn is_aligned(text: Str, at: Size, is_boundary: fn(Str, Size) -> Bool) -> Bool {
+  opaque
+
+  is_edge(text, at, is_boundary) returns _ and is_edge(text, at, is_boundary)
+}
+
+pub spec fn widens_to(text: Str, given: Hit, hit: Hit, is_boundary: fn(Str, Size) -> Bool) -> Bool {
+  hit.term == given.term
+    and is_edge_before(text, hit.span.start, given.span.start, is_boundary)
+    and is_edge_after(text, hit.span.end, given.span.end, is_boundary)
+}
+
+// Whether `edge` is the last edge at or before `at`.
+pub spec fn is_edge_before(
+  text: Str,
+  edge: Size,
+  at: Size,
+  is_boundary: fn(Str, Size) -> Bool,
+) -> Bool {
+  edge <= at
+    and is_aligned(text, edge, is_boundary)
+    and every inside in edge + 1..=at { not is_aligned(text, inside, is_boundary) }
+}
+
+// Whether `edge` is the first edge at or after `at`.
+pub spec fn is_edge_after(
+  text: Str,
+  edge: Size,
+  at: Size,
+  is_boundary: fn(Str, Size) -> Bool,
+) -> Bool {
+  at <= edge <= text.size
+    and is_aligned(text, edge, is_boundary)
+    and every inside in at..edge { not is_aligned(text, inside, is_boundary) }
+}
+
+spec fn is_sorted_by_start(hits: [Hit]) -> Bool {
+  every j in 0..hits.size {
+    every i in 0..j { hits[i].span.start <= hits[j].span.start }
   }
 }

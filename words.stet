@@ -7,6 +7,9 @@ type Role = letter | digit | attached | flag_half | other
 
 // Returns whether a passage may start or end at byte `at`.
 pub fn is_boundary(text: Str, at: Int) -> Bool {
+  claim never panics
+  claim terminates
+
   if not text.is_boundary(at) { return false }
   (next, next_size) = text.bytes.decode_char(at) else return true
   if at == 0 { return true }
@@ -50,6 +53,9 @@ fn is_link(text: Str, char: Char, start: Size, end: Size) -> Bool {
 
 // Returns the last character before `at` that isn't attached to another, and where it starts.
 fn base_before(text: Str, at: Size) -> (Char, Size)? {
+  require text.is_boundary(at)
+  claim if result is some((_, start)) { start < at and text.is_boundary(start) }
+
   var rest = text[..at]
   while rest.next_back() is some(char) {
     if role(char) != :attached { return (char, rest.size) }
