@@ -8,7 +8,7 @@ import ./ranking
 import ./span
 import ./surroundings
 import ./sweep { Hit }
-import ./widening
+import ./widening { is_aligned }
 import ./words
 
 pub type Span = span.Span
@@ -57,9 +57,8 @@ pub fn pick<Term: Key + Copy>(
   is_boundary: fn(Str, Size) -> Bool = is_word_boundary,
 ) -> List<Passage<Term>> fails BadMatch {
   check_matches(text, matches)
-  var (hits, terms) = number_terms(matches)
-  widening.widen(text, edit hits, is_boundary)
-  windows = ranking.best_windows(hits, terms.size, Span { start: 0, end: text.size }, limit, count)
+  (hits, terms) = widened_hits(text, matches, is_boundary)
+  windows = ranking.best_windows(hits, terms.size, text.size, limit, count)
 
   cores = windows.map(window => window.span)
   spans = surroundings.add_context(text, cores, limit, context, is_boundary)
@@ -104,10 +103,25 @@ fn check_matches<Term>(text: Str, matches: [Match<Term>]) fails BadMatch {
 }
 
 // Returns a hit for each match that isn't empty, and the terms that the hits' numbers stand for.
+fn widened_hits<Term: Key + Copy>(
+  text: Str,
+  matches: [Match<Term>],
+  is_boundary: fn(Str, Size) -> Bool,
+) -> (List<Hit>, List<Term>) {
+  proved require every each in matches { 0 <= each.start <= each.end <= text.size }
+  claim sweep.is_sorted_by_end(result.0) and every hit in result.0 { hit.term < result.1.size }
+  claim every hit in result.0 { hit.span.start < hit.span.end <= text.size }
+
+  var (hits, terms) = number_terms(matches)
+  prove every hit in hits { hit.span.start < hit.span.end <= text.size }
+  widening.widen(text, edit hits, is_boundary)
+  (hits, terms)
+}
+
 fn number_terms<Term: Key + Copy>(matches: [Match<Term>]) -> (List<Hit>, List<Term>) {
   claim every hit in result.0 { hit.term < result.1.size }
   claim every hit in result.0 {
-    any each in matches { hit.span.end == each.end }
+    any each in matches { hit.span.start < hit.span.end == each.end }
   }
 
   var hits = List<Hit>(), numbers = Map<Term, Size>()
@@ -115,7 +129,7 @@ fn number_terms<Term: Key + Copy>(matches: [Match<Term>]) -> (List<Hit>, List<Te
   for each in matches {
     invariant every hit in hits { hit.term < numbers.size }
     invariant every hit in hits {
-      any given in matches { hit.span.end == given.end }
+      any given in matches { hit.span.start < hit.span.end == given.end }
     }
 
     invariant every _, number in numbers { number < numbers.size }
@@ -135,6 +149,8 @@ fn passage_at<Term: Key + Copy>(
   hits: [Hit],
   terms: [Term],
 ) -> Passage<Term> {
+  proved require sweep.is_sorted_by_end(hits)
+
   var inside = ranking.ending_in(hits, shown).filter(hit => shown.covers(hit.span))
   inside.sort_by_int(hit => hit.span.start)
 

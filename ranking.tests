@@ -1,7 +1,7 @@
 // Ranks the windows in bytes 0 to 100. Each hit is written as its term, its start and its end.
 fn ranked(drawn: [(Size, Size, Size)], limit: Size, count: Size) -> List<(Size, Size)> {
   hits = drawn.map(((term, start, end)) => Hit { term, span: Span { start, end } })
-  windows = best_windows(hits, 3, Span { start: 0, end: 100 }, limit, count)
+  windows = best_windows(hits, 3, 100, limit, count)
   windows.map(window => (window.span.start, window.span.end))
 }
 

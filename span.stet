@@ -7,3 +7,5 @@ pub fn Span.covers(self, other: Span) -> Bool { @start <= other.start and other.
 
 // Returns this part of the text, which has to be the text that the span came from.
 pub fn Span.of(self, text: Str) -> Str { text[@start..@end] }
+
+pub spec fn are_apart(a: Span, b: Span) -> Bool { a.end <= b.start or b.end <= a.start }

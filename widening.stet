@@ -12,8 +12,13 @@ pub fn is_edge(text: Str, at: Size, is_boundary: fn(Str, Size) -> Bool) -> Bool 
 // Taking the hits in order lets those in one word share a search, so each byte is tested at most
 // twice, even if the text is one long word.
 pub fn widen(text: Str, edit hits: [Hit], is_boundary: fn(Str, Size) -> Bool) {
-  proved require every hit in hits { hit.span.end <= text.size }
+  proved require every hit in hits { hit.span.start < hit.span.end <= text.size }
   claim is_sorted_by_end(hits)
+  claim every hit in hits { hit.span.start < hit.span.end <= text.size }
+  claim every hit in hits {
+    any given in old hits { hit.term == given.term }
+  }
+
   claim every hit in hits {
     any given in old hits { widens_to(text, given, hit, is_boundary) }
   }
@@ -34,12 +39,17 @@ fn widen_starts(text: Str, edit hits: [Hit], is_boundary: fn(Str, Size) -> Bool)
   claim every i, given in old hits {
     hits[i].term == given.term
       and hits[i].span.end == given.span.end
-      and is_edge_before(text, hits[i].span.start, given.span.start, is_boundary)
+      and hits[i].span.start <= given.span.start
+  }
+
+  claim every i, given in old hits {
+    is_edge_before(text, hits[i].span.start, given.span.start, is_boundary)
   }
 
   var searched = 0, edge = 0
   for done, edit hit in hits {
     invariant searched == if done == 0 { 0 } else { (old hits)[done - 1].span.start }
+    invariant edge <= searched
     invariant is_edge_before(text, edge, searched, is_boundary)
 
     var at = hit.span.start
@@ -64,13 +74,17 @@ fn widen_ends(text: Str, edit hits: [Hit], is_boundary: fn(Str, Size) -> Bool) {
   claim every i, given in old hits {
     hits[i].term == given.term
       and hits[i].span.start == given.span.start
-      and is_edge_after(text, hits[i].span.end, given.span.end, is_boundary)
+      and given.span.end <= hits[i].span.end <= text.size
+  }
+
+  claim every i, given in old hits {
+    is_edge_after(text, hits[i].span.end, given.span.end, is_boundary)
   }
 
   var edge = 0
   for done, edit hit in hits {
     invariant every i in 0..done { hits[i].span.end <= edge }
-    invariant is_sorted_by_end(hits[..done])
+    invariant is_sorted_by_end(hits[..done]) and edge <= text.size
     invariant is_edge_after(
       text,
       edge,
