@@ -8,7 +8,7 @@ import ./ranking
 import ./span
 import ./surroundings
 import ./sweep { Hit }
-import ./widening { is_aligned }
+import ./widening { is_whole_words }
 import ./words
 
 pub type Span = span.Span
@@ -56,6 +56,27 @@ pub fn pick<Term: Key + Copy>(
   context: Size = 0,
   is_boundary: fn(Str, Size) -> Bool = is_word_boundary,
 ) -> List<Passage<Term>> fails BadMatch {
+  claim fails == matches.any(each => not is_range_of(text, each.start, each.end))
+  claim if succeeds { result.size <= count }
+  claim if succeeds {
+    every passage in result {
+      passage.span.size() <= limit and passage.span.covers(passage.core)
+    }
+  }
+
+  claim if succeeds and context == 0 {
+    every passage in result { passage.span == passage.core }
+  }
+
+  claim if succeeds {
+    every passage in result {
+      is_whole_words(text, passage.span, is_boundary)
+        and is_whole_words(text, passage.core, is_boundary)
+    }
+  }
+
+  claim if succeeds { span.never_overlap(result.map(passage => passage.span)) }
+
   check_matches(text, matches)
   (hits, terms) = widened_hits(text, matches, is_boundary)
   windows = ranking.best_windows(hits, terms.size, text.size, limit, count)
@@ -111,6 +132,7 @@ fn widened_hits<Term: Key + Copy>(
   proved require every each in matches { 0 <= each.start <= each.end <= text.size }
   claim sweep.is_sorted_by_end(result.0) and every hit in result.0 { hit.term < result.1.size }
   claim every hit in result.0 { hit.span.start < hit.span.end <= text.size }
+  claim every hit in result.0 { is_whole_words(text, hit.span, is_boundary) }
 
   var (hits, terms) = number_terms(matches)
   prove every hit in hits { hit.span.start < hit.span.end <= text.size }
@@ -150,6 +172,7 @@ fn passage_at<Term: Key + Copy>(
   terms: [Term],
 ) -> Passage<Term> {
   proved require sweep.is_sorted_by_end(hits)
+  claim result.span == shown and result.core == core
 
   var inside = ranking.ending_in(hits, shown).filter(hit => shown.covers(hit.span))
   inside.sort_by_int(hit => hit.span.start)

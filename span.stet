@@ -9,3 +9,9 @@ pub fn Span.covers(self, other: Span) -> Bool { @start <= other.start and other.
 pub fn Span.of(self, text: Str) -> Str { text[@start..@end] }
 
 pub spec fn are_apart(a: Span, b: Span) -> Bool { a.end <= b.start or b.end <= a.start }
+
+pub spec fn never_overlap(spans: [Span]) -> Bool {
+  every j in 0..spans.size {
+    every i in 0..j { are_apart(spans[i], spans[j]) }
+  }
+}

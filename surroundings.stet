@@ -1,7 +1,7 @@
 // Adds context to passages, once all of them have been chosen.
 import unicode
-import ./span { Span }
-import ./widening { is_edge }
+import ./span { Span, are_apart, never_overlap }
+import ./widening { is_aligned, is_edge, is_whole_words }
 
 // Returns each core with up to `context` bytes added on either side, as far as `limit` allows. The
 // cores mustn't be empty or overlap. Text between two of them goes to the one that's listed first.
@@ -12,9 +12,45 @@ pub fn add_context(
   context: Size,
   is_boundary: fn(Str, Size) -> Bool,
 ) -> List<Span> {
-  var taken = cores.sorted_by(core => core.start), grown = List<Span>()
-  for core in cores {
+  proved require never_overlap(cores)
+  proved require every core in cores { 0 < core.size() <= limit and core.end <= text.size }
+  claim result.size == cores.size and never_overlap(result)
+  claim every i, core in cores { result[i].covers(core) and result[i].size() <= limit }
+  claim every i, core in cores {
+    core.start - context <= result[i].start and result[i].end <= core.end + context
+  }
+
+  claim every i, core in cores {
+    if is_whole_words(text, core, is_boundary) { is_whole_words(text, result[i], is_boundary) }
+  }
+
+  var taken = copy cores, grown = List<Span>()
+  taken.sort_by_int(core => core.start)
+  prove never_overlap(taken)
+  for done, core in cores {
+    invariant grown.size == done and never_overlap(grown)
+    invariant every span in taken { span.start < span.end <= text.size }
+    invariant every j in 0..taken.size {
+      every i in 0..j { taken[i].end <= taken[j].start }
+    }
+
+    invariant every i in 0..done { taken.has(grown[i]) }
+    invariant every j in done..cores.size { taken.has(cores[j]) }
+    invariant every j in done..cores.size {
+      every i in 0..done { are_apart(grown[i], cores[j]) }
+    }
+
+    invariant every i in 0..done { grown[i].covers(cores[i]) and grown[i].size() <= limit }
+    invariant every i in 0..done {
+      cores[i].start - context <= grown[i].start and grown[i].end <= cores[i].end + context
+    }
+
+    invariant every i in 0..done {
+      if is_whole_words(text, cores[i], is_boundary) { is_whole_words(text, grown[i], is_boundary) }
+    }
+
     place = taken.partition_point(other => other.start < core.start)
+    prove place < taken.size and taken[place] == core
     free_start = if place > 0 { taken[place - 1].end } else { 0 }
     free_end = if place + 1 < taken.size { taken[place + 1].start } else { text.size }
     room = Span {
@@ -37,6 +73,10 @@ fn grow(
   limit: Size,
   is_boundary: fn(Str, Size) -> Bool,
 ) -> Span {
+  proved require room.covers(core) and core.size() <= limit
+  claim room.covers(result) and result.covers(core) and result.size() <= limit
+  claim if is_whole_words(text, core, is_boundary) { is_whole_words(text, result, is_boundary) }
+
   half = (limit - core.size()) / 2
   fair_start = start_between(text, max(room.start, core.start - half), core.start, is_boundary)
   end = end_between(text, core.end, min(room.end, fair_start + limit), is_boundary)
@@ -45,6 +85,10 @@ fn grow(
 
 // Returns the earliest good place to start in low..=high, where `high` is an edge.
 fn start_between(text: Str, low: Size, high: Size, is_boundary: fn(Str, Size) -> Bool) -> Size {
+  proved require low <= high
+  claim low <= result <= high
+  claim result == high or is_aligned(text, result, is_boundary)
+
   var at = low
   while at < high and not is_edge(text, at, is_boundary) { at += 1 }
   tidy = high - without_leftovers(text[at..high]).size
@@ -53,6 +97,10 @@ fn start_between(text: Str, low: Size, high: Size, is_boundary: fn(Str, Size) ->
 
 // Returns the latest good place to end in low..=high, where `low` is an edge.
 fn end_between(text: Str, low: Size, high: Size, is_boundary: fn(Str, Size) -> Bool) -> Size {
+  proved require low <= high
+  claim low <= result <= high
+  claim result == low or is_aligned(text, result, is_boundary)
+
   var at = high
   while at > low and not is_edge(text, at, is_boundary) { at -= 1 }
   (words, _) = unicode.split_suffix_where(text[low..at], char => char.is_space())

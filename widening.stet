@@ -1,4 +1,5 @@
 // Widens hits to whole words.
+import ./span { Span }
 import ./sweep { Hit, is_sorted_by_end }
 
 // Whether a passage may start or end at byte `at`. The text's own ends always qualify and the
@@ -113,6 +114,10 @@ pub spec fn is_aligned(text: Str, at: Size, is_boundary: fn(Str, Size) -> Bool) 
   opaque
 
   is_edge(text, at, is_boundary) returns _ and is_edge(text, at, is_boundary)
+}
+
+pub spec fn is_whole_words(text: Str, span: Span, is_boundary: fn(Str, Size) -> Bool) -> Bool {
+  is_aligned(text, span.start, is_boundary) and is_aligned(text, span.end, is_boundary)
 }
 
 pub spec fn widens_to(text: Str, given: Hit, hit: Hit, is_boundary: fn(Str, Size) -> Bool) -> Bool {

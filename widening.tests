@@ -1,4 +1,3 @@
-import ./span { Span }
 import ./words
 
 fn hits_at(ranges: [(Size, Size)]) -> List<Hit> {
