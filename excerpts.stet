@@ -4,6 +4,8 @@
 
 pub module
 
+part proofs/excerpts
+
 import ./ranking
 import ./span
 import ./surroundings
@@ -77,6 +79,19 @@ pub fn pick<Term: Key + Copy>(
 
   claim if succeeds { span.never_overlap(result.map(passage => passage.span)) }
 
+  // Trying every word-aligned window within the limit finds none better than the first passage.
+  claim if succeeds and count > 0 {
+    every other: Span {
+      if is_whole_words(text, other, is_boundary) and other.size() <= limit {
+        if result.first() is some(first) {
+          is_no_worse(matches, first.core, other)
+        } else {
+          terms_covered(matches, other) == 0
+        }
+      }
+    }
+  }
+
   check_matches(text, matches)
   (hits, terms) = widened_hits(text, matches, is_boundary)
   windows = ranking.best_windows(hits, terms.size, text.size, limit, count)
@@ -133,33 +148,59 @@ fn widened_hits<Term: Key + Copy>(
   claim sweep.is_sorted_by_end(result.0) and every hit in result.0 { hit.term < result.1.size }
   claim every hit in result.0 { hit.span.start < hit.span.end <= text.size }
   claim every hit in result.0 { is_whole_words(text, hit.span, is_boundary) }
+  claim every window: Span {
+    if is_whole_words(text, window, is_boundary) {
+      sweep.terms_in(result.0, result.1.size, window) == terms_covered(matches, window)
+    }
+  }
 
   var (hits, terms) = number_terms(matches)
   prove every hit in hits { hit.span.start < hit.span.end <= text.size }
+  spec narrow = hits
   widening.widen(text, edit hits, is_boundary)
+  prove every window: Span {
+    if is_whole_words(text, window, is_boundary) {
+      sweep.terms_in(hits, terms.size, window) == terms_covered(matches, window)
+    }
+  } by {
+    widening.keeps_terms(text, narrow, hits, terms.size, window, is_boundary)
+    numbering_keeps_terms(matches, narrow, window)
+  }
+
   (hits, terms)
 }
 
 fn number_terms<Term: Key + Copy>(matches: [Match<Term>]) -> (List<Hit>, List<Term>) {
-  claim every hit in result.0 { hit.term < result.1.size }
+  claim result.1 == distinct_terms(matches)
   claim every hit in result.0 {
-    any each in matches { hit.span.start < hit.span.end == each.end }
+    any each in matches { stands_for(hit, each, result.1) }
+  }
+
+  claim every each in matches {
+    each.start == each.end or any hit in result.0 { stands_for(hit, each, result.1) }
   }
 
   var hits = List<Hit>(), numbers = Map<Term, Size>()
   hits.reserve(matches.size)
-  for each in matches {
-    invariant every hit in hits { hit.term < numbers.size }
-    invariant every hit in hits {
-      any given in matches { hit.span.start < hit.span.end == given.end }
+  for done, each in matches {
+    invariant numbers.keys() == distinct_terms(matches[..done])
+    invariant every term, number in numbers {
+      number < numbers.size and numbers.keys()[number] == term
     }
 
-    invariant every _, number in numbers { number < numbers.size }
+    invariant every hit in hits {
+      any given in matches { stands_for(hit, given, numbers.keys()) }
+    }
 
-    if each.start == each.end { continue }
+    invariant every given in matches[..done] {
+      given.start == given.end or any hit in hits { stands_for(hit, given, numbers.keys()) }
+    }
+
     next = numbers.size
     term = numbers.get_or_insert(each.term, next)
-    hits.push(Hit { term, span: Span { start: each.start, end: each.end } })
+    if each.start != each.end {
+      hits.push(Hit { term, span: Span { start: each.start, end: each.end } })
+    }
   }
 
   (hits, numbers.keys())
@@ -188,6 +229,38 @@ fn passage_at<Term: Key + Copy>(
   }
 
   Passage { span: shown, core, terms: Set.of(inside.map(hit => terms[hit.term])), highlights }
+}
+
+// The claims above are written in terms of these definitions.
+
+// The number of distinct terms that have a match wholly inside the window.
+spec fn terms_covered<Term: Key + Copy>(matches: [Match<Term>], window: Span) -> Int {
+  distinct_terms(matches).count(term => has_match(matches, term, window))
+}
+
+spec fn has_match<Term: Key + Copy>(matches: [Match<Term>], term: Term, window: Span) -> Bool {
+  any each in matches {
+    each.term == term and window.start <= each.start < each.end <= window.end
+  }
+}
+
+spec fn distinct_terms<Term: Key + Copy>(matches: [Match<Term>]) -> [Term] {
+  claim every j in 0..result.size {
+    every i in 0..j { result[i] != result[j] }
+  }
+
+  last = matches.last() else return []
+  before = distinct_terms(matches[..matches.size - 1])
+  if before.has(last.term) { before } else { before + [last.term] }
+}
+
+// Whether `best` covers more terms than `other`, or as many in fewer bytes, or ties and comes
+// first.
+spec fn is_no_worse<Term: Key + Copy>(matches: [Match<Term>], best: Span, other: Span) -> Bool {
+  (terms, other_terms) = (terms_covered(matches, best), terms_covered(matches, other))
+  if terms != other_terms { return terms > other_terms }
+  if best.size() != other.size() { return best.size() < other.size() }
+  best.start <= other.start
 }
 
 spec fn is_range_of(text: Str, start: Int, end: Int) -> Bool {

@@ -1,6 +1,6 @@
 // Widens hits to whole words.
 import ./span { Span }
-import ./sweep { Hit, is_sorted_by_end }
+import ./sweep { Hit, has_term, is_sorted_by_end, terms_in }
 
 // Whether a passage may start or end at byte `at`. The text's own ends always qualify and the
 // middle of a character never does, so the caller's test isn't asked about those.
@@ -154,4 +154,31 @@ spec fn is_sorted_by_start(hits: [Hit]) -> Bool {
   every j in 0..hits.size {
     every i in 0..j { hits[i].span.start <= hits[j].span.start }
   }
+}
+
+// A window of whole words holds a widened hit just when it holds the hit itself.
+pub proof fn keeps_terms(
+  text: Str,
+  narrow: [Hit],
+  wide: [Hit],
+  term_count: Size,
+  window: Span,
+  is_boundary: fn(Str, Size) -> Bool,
+) {
+  require is_whole_words(text, window, is_boundary)
+  require every hit in wide {
+    any given in narrow { widens_to(text, given, hit, is_boundary) }
+  }
+
+  require every given in narrow {
+    any hit in wide { widens_to(text, given, hit, is_boundary) }
+  }
+
+  claim terms_in(wide, term_count, window) == terms_in(narrow, term_count, window)
+
+  count_same(
+    range_list(0, term_count),
+    term => has_term(wide, term, window),
+    term => has_term(narrow, term, window),
+  )
 }
