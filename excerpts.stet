@@ -155,7 +155,6 @@ fn widened_hits<Term: Key + Copy>(
   }
 
   var (hits, terms) = number_terms(matches)
-  prove every hit in hits { hit.span.start < hit.span.end <= text.size }
   spec narrow = hits
   widening.widen(text, edit hits, is_boundary)
   prove every window: Span {

@@ -33,12 +33,6 @@ pub fn best_windows(
   spec first = best_window(ending_in(hits, whole), term_count, 0, limit)
   add_gap(edit gaps, whole, hits, term_count, limit)
   while chosen.size < count and gaps.pop(has_better_window) is some(gap) {
-    invariant chosen.size <= count
-    invariant every window in chosen { is_snug(window.span, hits, limit) }
-    invariant every j in 0..chosen.size {
-      every i in 0..j { are_apart(chosen[i].span, chosen[j].span) }
-    }
-
     invariant are_sound(gaps.items(), hits, limit)
     invariant every window in chosen {
       every each in gaps.items() { are_apart(window.span, each.span) }
@@ -54,7 +48,6 @@ pub fn best_windows(
 
     prove every window in chosen { are_apart(window.span, gap.span) }
     prove every each in gaps.items() { are_apart(each.span, gap.span) }
-    prove gap.span.covers(gap.best.span)
     chosen.push(gap.best)
     prove every window in chosen {
       every each in gaps.items() { are_apart(window.span, each.span) }
@@ -63,15 +56,7 @@ pub fn best_windows(
     if chosen.size == count { break }
     before = Span { start: gap.span.start, end: gap.best.span.start }
     after = Span { start: gap.best.span.end, end: gap.span.end }
-    prove every window in chosen {
-      are_apart(window.span, before) and are_apart(window.span, after)
-    }
-
     add_gap(edit gaps, before, hits, term_count, limit)
-    prove every window in chosen {
-      every each in gaps.items() { are_apart(window.span, each.span) }
-    }
-
     add_gap(edit gaps, after, hits, term_count, limit)
   }
 

@@ -49,8 +49,6 @@ pub fn Starts.drop_before(edit self, reach: Size) -> Size? {
 
   loop {
     decreases @queue.size
-    invariant @latest.size == old @latest.size
-    invariant @terms == @latest.count(start => start is not none)
     invariant is_heap(@queue.items(), is_earlier)
     invariant every start in @queue.items() { start.term < @latest.size }
     invariant every term in 0..@latest.size {

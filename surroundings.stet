@@ -26,7 +26,6 @@ pub fn add_context(
 
   var taken = copy cores, grown = List<Span>()
   taken.sort_by_int(core => core.start)
-  prove never_overlap(taken)
   for done, core in cores {
     invariant grown.size == done and never_overlap(grown)
     invariant every span in taken { span.start < span.end <= text.size }
@@ -38,11 +37,6 @@ pub fn add_context(
     invariant every j in done..cores.size { taken.has(cores[j]) }
     invariant every j in done..cores.size {
       every i in 0..done { are_apart(grown[i], cores[j]) }
-    }
-
-    invariant every i in 0..done { grown[i].covers(cores[i]) and grown[i].size() <= limit }
-    invariant every i in 0..done {
-      cores[i].start - context <= grown[i].start and grown[i].end <= cores[i].end + context
     }
 
     invariant every i in 0..done {

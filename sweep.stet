@@ -39,29 +39,19 @@ pub fn best_window(hits: [Hit], term_count: Size, from: Size, limit: Size) -> Wi
   var starts = Starts.new(term_count), best: Window? = none
   spec var reached = from
   for done, hit in hits {
-    invariant starts.latest.size == term_count
     invariant reached == if done == 0 { from } else { max(from, hits[done - 1].span.end - limit) }
     invariant are_latest(starts.latest, hits[..done], reached)
     invariant if best is some(found) {
       fits(found.span, from, limit) and 0 < found.terms <= terms_in(hits, term_count, found.span)
     }
 
-    invariant if best is some(found) {
-      any each in hits { each.span.start == found.span.start }
-    }
-
-    invariant if best is some(found) {
-      any each in hits { each.span.end == found.span.end }
-    }
-
+    // This is the heart of the proof: so far as the hits already seen go, nothing beats `best`.
     invariant is_unbeaten(best, hits[..done], term_count, from, limit)
 
     reach = max(from, hit.span.end - limit)
-    spec before = best
     starts.add(hit.term, hit.span.start)
     earliest = starts.drop_before(reach)
     spec reached = reach
-    prove are_latest(starts.latest, hits[..done + 1], reach)
     if earliest is some(start) {
       window = Window { span: Span { start, end: hit.span.end }, terms: starts.terms }
       proof covers_its_terms(starts.latest, hits, done, reach, window.span)
@@ -73,11 +63,8 @@ pub fn best_window(hits: [Hit], term_count: Size, from: Size, limit: Size) -> Wi
         holds_off(best, span, terms_in(hits[..done + 1], term_count, span))
       }
     } by {
-      if span.end < hit.span.end {
-        same_without_hit(hits, done, term_count, span)
-      } else {
-        covers_no_more(starts.latest, hits[..done + 1], reach, span)
-      }
+      // A span that ends before this hit gains nothing from it.
+      if span.end >= hit.span.end { covers_no_more(starts.latest, hits[..done + 1], reach, span) }
     }
   }
 

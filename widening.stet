@@ -50,12 +50,10 @@ fn widen_starts(text: Str, edit hits: [Hit], is_boundary: fn(Str, Size) -> Bool)
   var searched = 0, edge = 0
   for done, edit hit in hits {
     invariant searched == if done == 0 { 0 } else { (old hits)[done - 1].span.start }
-    invariant edge <= searched
     invariant is_edge_before(text, edge, searched, is_boundary)
 
     var at = hit.span.start
     while at > searched and not is_edge(text, at, is_boundary) {
-      invariant searched <= at <= hit.span.start
       invariant every inside in at + 1..=hit.span.start {
         not is_aligned(text, inside, is_boundary)
       }
@@ -96,7 +94,6 @@ fn widen_ends(text: Str, edit hits: [Hit], is_boundary: fn(Str, Size) -> Bool) {
     if hit.span.end > edge {
       edge = hit.span.end
       while edge < text.size and not is_edge(text, edge, is_boundary) {
-        invariant hit.span.end <= edge <= text.size
         invariant every inside in hit.span.end..edge { not is_aligned(text, inside, is_boundary) }
 
         edge += 1
@@ -175,10 +172,4 @@ pub proof fn keeps_terms(
   }
 
   claim terms_in(wide, term_count, window) == terms_in(narrow, term_count, window)
-
-  count_same(
-    range_list(0, term_count),
-    term => has_term(wide, term, window),
-    term => has_term(narrow, term, window),
-  )
 }

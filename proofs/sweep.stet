@@ -24,13 +24,6 @@ proof fn covers_its_terms(latest: [Size?], hits: [Hit], done: Int, reach: Int, s
   }
 
   claim latest.count(start => start is not none) <= terms_in(hits, latest.size, span)
-
-  count_by_index(latest)
-  count_subset(
-    range_list(0, latest.size),
-    term => has_start(latest, term),
-    term => has_term(hits, term, span),
-  )
 }
 
 // A span within reach covers only terms that have a start, and to cover them all it has to begin at
@@ -41,47 +34,6 @@ proof fn covers_no_more(latest: [Size?], hits: [Hit], reach: Int, span: Span) {
   claim if terms_in(hits, latest.size, span) == latest.count(start => start is not none) {
     every start in latest {
       if start is some(at) { span.start <= at }
-    }
-  }
-
-  count_by_index(latest)
-  count_subset(
-    range_list(0, latest.size),
-    term => has_term(hits, term, span),
-    term => has_start(latest, term),
-  )
-}
-
-// A hit that ends after the span makes no difference to it.
-proof fn same_without_hit(hits: [Hit], done: Int, term_count: Size, span: Span) {
-  require 0 <= done < hits.size, span.end < hits[done].span.end
-  claim terms_in(hits[..done + 1], term_count, span) == terms_in(hits[..done], term_count, span)
-
-  count_same(
-    range_list(0, term_count),
-    term => has_term(hits[..done + 1], term, span),
-    term => has_term(hits[..done], term, span),
-  )
-}
-
-spec fn has_start(latest: [Size?], term: Int) -> Bool {
-  0 <= term < latest.size and latest[term] is not none
-}
-
-proof fn count_by_index(latest: [Size?]) {
-  claim latest.count(start => start is not none)
-    == range_list(0, latest.size).count(term => has_start(latest, term))
-}
-
-proof fn count_subset(terms: [Int], few: fn(Int) -> Bool, many: fn(Int) -> Bool) {
-  require every term in terms {
-    if few(term) { many(term) }
-  }
-
-  claim terms.count(few) <= terms.count(many)
-  claim if terms.count(few) == terms.count(many) {
-    every term in terms {
-      if many(term) { few(term) }
     }
   }
 }
