@@ -1,9 +1,17 @@
 // The bytes of a text from `start` up to, but not including, `end`.
 pub data Span { start: Size, end: Size } where start <= end
 
-pub fn Span.size(self) -> Size { @end - @start }
+pub fn Span.size(self) -> Size {
+  claim @start + result == @end
 
-pub fn Span.covers(self, other: Span) -> Bool { @start <= other.start and other.end <= @end }
+  @end - @start
+}
+
+pub fn Span.covers(self, other: Span) -> Bool {
+  claim result == (@start <= other.start <= other.end <= @end)
+
+  @start <= other.start and other.end <= @end
+}
 
 // Returns this part of the text, which has to be the text that the span came from.
 pub fn Span.of(self, text: Str) -> Str { text[@start..@end] }

@@ -5,6 +5,10 @@ import ./sweep { Hit, has_term, is_sorted_by_end, terms_in }
 // Whether a passage may start or end at byte `at`. The text's own ends always qualify and the
 // middle of a character never does, so the caller's test isn't asked about those.
 pub fn is_edge(text: Str, at: Size, is_boundary: fn(Str, Size) -> Bool) -> Bool {
+  claim if result { text.is_boundary(at) }
+  claim if at == 0 or at == text.size { result }
+  claim if 0 < at < text.size and text.is_boundary(at) { result == is_boundary(text, at) }
+
   at == 0 or at == text.size or (text.is_boundary(at) and is_boundary(text, at))
 }
 
