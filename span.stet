@@ -14,7 +14,11 @@ pub fn Span.covers(self, other: Span) -> Bool {
 }
 
 // Returns this part of the text, which has to be the text that the span came from.
-pub fn Span.of(self, text: Str) -> Str { text[@start..@end] }
+pub fn Span.of(self, text: Str) -> Str {
+  require text.is_boundary(@start), text.is_boundary(@end)
+
+  text[@start..@end]
+}
 
 pub spec fn are_apart(a: Span, b: Span) -> Bool { a.end <= b.start or b.end <= a.start }
 
