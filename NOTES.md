@@ -12,3 +12,11 @@
 5. The order of my matches doesn't matter.
 6. Every match that a passage covers is highlighted, and nothing else is.
 7. Each passage costs about one sweep over the sorted matches.
+
+## Other rules that a user would notice
+- The `terms` of a passage or a highlight are a Set, because a caller's variant has no order to sort by. Results compare equal in any order of the matches, but a loop over the Set meets terms that matched exactly the same bytes in the order that they arrived.
+- If several matches are bad, the failure names the one with the lowest offsets.
+- Passages may touch, and highlights that only touch stay separate.
+- A match that a passage's edge cuts through isn't highlighted or counted there.
+- Context drops the spaces at its outer ends, and leading punctuation that closed a word which was cut off, if the boundary test allows a cut there.
+- The default boundary test treats a run of flag emoji as one word.
