@@ -31,12 +31,52 @@ test "a script without spaces has a boundary at each character" {
   expect divided("น้ำดี") == "น้ำ|ดี"
 }
 
+test "that's so for Han, Hiragana, Thai, Lao, Khmer and Myanmar, even beside a Latin letter" {
+  (first, second) = each(("東", "京"), ("す", "し"), ("ก", "ข"), ("ກ", "ຂ"), ("ក", "ខ"), ("က", "ခ"))
+  expect divided("a{first}{second}a") == "a|{first}|{second}|a"
+}
+
+test "the digits of any script make up numbers and words, as ASCII ones do" {
+  digit = each("0", "9", "٣", "३", "๓", "３")
+  number = "{digit},{digit}{digit}.{digit}"
+  expect divided("{number}. a{digit}b") == "{number}|.| |a{digit}b"
+}
+
+test "a link only joins its own kind, and only with one on each side" {
+  expect divided("1'2 a'1 1'a") == "1|'|2| |a|'|1| |1|'|a"
+  expect divided("a,b a.1 1.a") == "a|,|b| |a|.|1| |1|.|a"
+  expect divided("a''b 1..2") == "a|'|'|b| |1|.|.|2"
+  expect divided("'a .1 a'") == "'|a| |.|1| |a|'"
+}
+
+test "a mark of any kind belongs to its letter, and the word goes on after it" {
+  mark = each("\u{301}", "\u{93e}", "\u{20dd}", "\u{2060}", "\u{ff9e}", "\u{ff9f}", "🏻", "🏿")
+  expect divided("a{mark}b {mark}c") == "a{mark}b| {mark}|c"
+}
+
+test "spaces, punctuation and symbols outside ASCII end a word too" {
+  char = each("\u{a0}", "\u{3000}", "—", "“", "。", "€", "½")
+  expect divided("a{char}b") == "a|{char}|b"
+}
+
+test "of all ASCII, only letters, digits, underscores and CR LF stay together" {
+  in_words = "abcdefghijklmnopqrstuvwxyzABCDEFGHIJKLMNOPQRSTUVWXYZ0123456789_"
+  for first in 0..128 {
+    for second in 0..128 {
+      pair = "{Char(u8(first))}{Char(u8(second))}"
+      is_joined = pair == "\r\n" or pair.bytes.all(byte => in_words.bytes.has(byte))
+      expect is_boundary(pair, 1) != is_joined
+    }
+  }
+}
+
 test "a sign that prefixes a number stays with it, even at the start of the text" {
   expect divided("\u{600}1 \u{600}2") == "\u{600}1| \u{600}2"
 }
 
 test "emoji stay whole" {
   expect divided("👩🏽\u{200d}🚀👍🏽🇫🇷🇯🇵!") == "👩🏽\u{200d}🚀|👍🏽|🇫🇷🇯🇵|!"
+  expect divided("🇿🇦🇿🇦a") == "🇿🇦🇿🇦|a"
 }
 
 test "both ends are boundaries, and nothing outside the text or inside a character is" (

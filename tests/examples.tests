@@ -92,6 +92,28 @@ test "context doesn't open with the end of a sentence, but keeps a decimal point
   expect with_context("about .5 pay", "pay", 99, 3) == [".5 [pay]"]
 }
 
+test "context drops each mark that can close a word, and no other" {
+  for mark in [".", ",", ";", ":", "!", "?", ")", "]", "?!)."] {
+    expect with_context("Something{mark} We pay", "pay", 99, 9) == ["We [pay]"]
+  }
+
+  for mark in ["(", "[", "-", "$", "\""] {
+    expect with_context("Something{mark} We pay", "pay", 99, 9) == ["{mark} We [pay]"]
+  }
+}
+
+test "context drops any kind of space at its ends, unless the caller's test forbids that cut" {
+  space = each(" ", "\t", "\r\n", "\u{3000}")
+  expect with_context("{space}we pay now{space}", "pay", 99, 99) == ["we [pay] now"]
+
+  padded = "{space}a pay b{space}"
+  around_pay = pick(padded, search(padded, "pay"), 99, context: 99, is_boundary: (_, at) => {
+    at == space.size + 2 or at == space.size + 5
+  })
+
+  expect shown(padded, around_pay) == [padded]
+}
+
 test "the better passage gets the words between two, and a match in its context is highlighted" {
   expect with_context("paying a b c pay", "pay", 13, 99) == ["a b c [pay]", "[paying]"]
   expect with_context("a b a b c", "a", 99, 99) == ["[a] b", "[a] b c"]
@@ -133,4 +155,9 @@ test "the same bad match is reported in either order" {
   ]
   expect pick("abc", matches, 10) fails BadMatch { start: 2, end: 8 }
   expect pick("abc", matches.reversed(), 10) fails BadMatch { start: 2, end: 8 }
+}
+
+test "a refusal says which match was bad" {
+  message = "{BadMatch { start: 2, end: 8 }}"
+  expect message == "the match at bytes 2..8 isn't a range of whole characters in the text"
 }
