@@ -4,19 +4,36 @@ import random
 
 type Term = Int where 0 <= it <= 4
 
-// `edges` lists, in order, every offset at which a passage may start or end.
-data Case { text: Text, edges: List<Size>, matches: List<Match<Term>>, limit: Size, context: Size }
+// `edges` lists, in order, every offset at which a passage may start or end. They're either the
+// default test's, or those of a test that the case gives to `pick`.
+data Case {
+  text: Text,
+  edges: List<Size>,
+  has_own_test: Bool,
+  matches: List<Match<Term>>,
+  limit: Size,
+  context: Size,
+}
 
-// The edges are drawn apart from the text, as a caller's own test could put them anywhere.
+// Letters and spaces are the commonest, and the rest each meet one of the default word rules.
+const alphabet: Str = "aaabbé   11'.,)\r\n東\u{301}\u{200d}👩🏽🇫"
+
+// A case's own edges are drawn apart from the text, as a caller's test could put them anywhere.
 fn draw_case(edit rng: random.Rng) -> Case {
+  chars = alphabet.char_list()
   var text = "", offsets: List<Size> = [0]
   for _ in 0..=rng.below(30) {
-    text.add(["a", "b", " ", "é", "東"][rng.below(5)])
+    text.push_char(chars[rng.below(chars.size)])
     offsets.push(text.size)
   }
 
+  has_own_test = rng.below(2) == 0
   word_size = 1 + rng.below(4)
-  edges = offsets.filter(at => at == 0 or at == text.size or rng.below(word_size) == 0)
+  edges = offsets.filter(at => {
+    if at == 0 or at == text.size { return true }
+    if has_own_test { rng.below(word_size) == 0 } else { excerpts.is_word_boundary(text, at) }
+  })
+
   matches = List.filled_by(rng.below(14), _ => {
     first = rng.below(offsets.size)
     longest = if rng.below(4) == 0 { 12 } else { 3 }
@@ -25,7 +42,7 @@ fn draw_case(edit rng: random.Rng) -> Case {
   })
 
   context = if rng.below(2) == 0 { 0 } else { rng.below(12) }
-  Case { text, edges, matches, limit: rng.below(text.size + 2), context }
+  Case { text, edges, has_own_test, matches, limit: rng.below(text.size + 2), context }
 }
 
 // A window with aligned ends holds a widened match just when it holds the match itself, so the
@@ -60,13 +77,14 @@ fn Case.model(self) -> List<Span> {
 }
 
 fn Case.picked(self, count: Size) -> List<excerpts.Passage<Term>> {
+  if not @has_own_test { return pick(@text, @matches, @limit, count, @context) }
   pick(@text, @matches, @limit, count, @context, is_boundary: (_, at) => @edges.has(at))
 }
 
 // Each seed stands for several cases, since one run of a test is cheap.
 fn draw_cases(seed: u32) -> List<Case> {
   var rng = random.new(seed)
-  List.filled_by(20, _ => draw_case(edit rng))
+  List.filled_by(40, _ => draw_case(edit rng))
 }
 
 test "the passages are those that trying every word-aligned window gives" (seed: u32) {
