@@ -70,6 +70,31 @@ test "matches that overlap share a highlight, and those that only touch don't" {
   expect passage.highlights[0].terms == Set.of(["東京", "京都"])
 }
 
+test "a loop meets terms word by word, and not in the order that their matches arrived" {
+  text = "unpaid fee"
+  query = each("un pa unpaid paid fee", "fee paid unpaid pa un", "paid fee un unpaid pa")
+  passage = copy pick(text, search(text, query), 80)[0]
+  expect passage.terms.keys() == ["un", "pa", "unpaid", "paid", "fee"]
+  expect passage.highlights[0].terms.keys() == ["un", "pa", "unpaid", "paid"]
+}
+
+test "terms that matched exactly the same bytes are met in the order that they arrived" {
+  terms: List<Int> = each([1, 2, 3], [3, 1, 2])
+  passage = copy pick("fee", terms.map(term => Match { term, start: 0, end: 3 }), 80)[0]
+  expect passage.terms.keys() == terms and passage.highlights[0].terms.keys() == terms
+}
+
+// A long list is sorted in another way than a short one, and that has to keep ties in order too.
+test "that's so for thousands of terms as well" {
+  text = "fee ".repeat(3)
+  matches = List.filled_by(3000, term => {
+    Match { term, start: 8 - term % 3 * 4, end: 11 - term % 3 * 4 }
+  })
+
+  expected = matches.sorted_by(each => (each.start, each.term)).map(each => each.term)
+  expect pick(text, matches, 80)[0].terms.keys() == expected
+}
+
 fn with_context(text: Str, query: Str, limit: Size, context: Size) -> List<Text> {
   pick(text, search(text, query), limit, count: 9, context).map(passage => marked(text, passage))
 }

@@ -152,3 +152,34 @@ test "the order of the matches doesn't matter, and nor do repeats" (seed: u32) {
     expect Case { ..case, matches }.picked(99) == case.picked(99)
   }
 }
+
+// Whether the two terms matched exactly the same bytes somewhere in the window.
+fn Case.are_tied(self, a: Term, b: Term, window: Span) -> Bool {
+  inside = @matches_in(window)
+  inside.any(each => each.term == a and inside.has(Match { ..each, term: b }))
+}
+
+// `==` ignores a Set's order, but a caller who lists the terms would see it.
+fn Case.expect_same_order(self, terms: Set<Term>, others: Set<Term>, window: Span) {
+  for place, later in terms.keys() {
+    for earlier in terms.keys()[..place] {
+      is_in_order = others.position(earlier) is some(at) and others.keys()[at..].has(later)
+      expect is_in_order or @are_tied(earlier, later, window)
+    }
+  }
+}
+
+test "a loop meets terms in one order, unless they matched exactly the same bytes" (seed: u32) {
+  var rng = random.new(seed)
+  for case in draw_cases(seed) {
+    var matches = copy case.matches
+    rng.shuffle(edit matches)
+    shuffled = Case { ..case, matches }.picked(99)
+    for rank, passage in case.picked(99) {
+      case.expect_same_order(passage.terms, shuffled[rank].terms, passage.span)
+      for i, each in passage.highlights {
+        case.expect_same_order(each.terms, shuffled[rank].highlights[i].terms, each.span)
+      }
+    }
+  }
+}
