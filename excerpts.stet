@@ -92,13 +92,37 @@ pub fn pick<Term: Key + Copy>(
     }
   }
 
+  // The same goes for each later passage, among the windows that the earlier ones left.
+  claim if succeeds {
+    every rank, passage in result {
+      every other: Span {
+        if is_left(text, other, limit, result[..rank], is_boundary) {
+          is_no_worse(matches, passage.core, other)
+        }
+      }
+    }
+  }
+
+  // It stops short of `count` just when there's nothing more to show.
+  claim if succeeds {
+    every passage in result { terms_covered(matches, passage.core) > 0 }
+  }
+
+  claim if succeeds and result.size < count {
+    every other: Span {
+      if is_left(text, other, limit, result, is_boundary) { terms_covered(matches, other) == 0 }
+    }
+  }
+
   check_matches(text, matches)
   (hits, terms) = widened_hits(text, matches, is_boundary)
   windows = ranking.best_windows(hits, terms.size, text.size, limit, count)
 
   cores = windows.map(window => window.span)
   spans = surroundings.add_context(text, cores, limit, context, is_boundary)
-  List.filled_by(cores.size, rank => passage_at(spans[rank], cores[rank], hits, terms))
+  passages = List.filled_by(cores.size, rank => passage_at(spans[rank], cores[rank], hits, terms))
+  proof ranks_carry_over(text, matches, limit, passages, windows, hits, terms.size, is_boundary)
+  passages
 }
 
 // Cuts the passage into its highlights and the plain text around them, in order, for markup.
@@ -251,6 +275,19 @@ spec fn distinct_terms<Term: Key + Copy>(matches: [Match<Term>]) -> [Term] {
   last = matches.last() else return []
   before = distinct_terms(matches[..matches.size - 1])
   if before.has(last.term) { before } else { before + [last.term] }
+}
+
+// Whether the window is word-aligned, within the limit, and overlaps none of these passages' cores.
+spec fn is_left<Term: Key + Copy>(
+  text: Str,
+  window: Span,
+  limit: Size,
+  earlier: [Passage<Term>],
+  is_boundary: fn(Str, Size) -> Bool,
+) -> Bool {
+  is_whole_words(text, window, is_boundary)
+    and window.size() <= limit
+    and every passage in earlier { span.are_apart(passage.core, window) }
 }
 
 // Whether `best` covers more terms than `other`, or as many in fewer bytes, or ties and comes

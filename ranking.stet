@@ -1,6 +1,8 @@
 // Picks several windows that don't overlap.
+part proofs/ranking
+
 import ./span { Span, are_apart }
-import ./sweep { Hit, Window, best_window, is_sorted_by_end, is_unbeaten, terms_in }
+import ./sweep { Hit, Window, best_window, holds_off, is_sorted_by_end, is_unbeaten, terms_in }
 
 // A stretch of the text that no chosen window touches, and the best window in it.
 data Gap { span: Span, best: Window }
@@ -24,28 +26,40 @@ pub fn best_windows(
     every i in 0..j { are_apart(result[i].span, result[j].span) }
   }
 
-  claim if count > 0 { is_unbeaten(result.first(), hits, term_count, 0, limit) }
-  claim if result.first() is some(best) { best.terms == terms_in(hits, term_count, best.span) }
+  claim every window in result { 0 < window.terms == terms_in(hits, term_count, window.span) }
+  claim every rank, window in result {
+    is_best_left(window, result[..rank], hits, term_count, text_size, limit)
+  }
+
+  claim if result.size < count {
+    is_best_left(none, result, hits, term_count, text_size, limit)
+  }
 
   var chosen = List<Window>(), gaps = Heap<Gap>()
-  whole = Span { start: 0, end: text_size }
-  prove ending_in(hits, whole) == hits
-  spec first = best_window(ending_in(hits, whole), term_count, 0, limit)
-  add_gap(edit gaps, whole, hits, term_count, limit)
-  while chosen.size < count and gaps.pop(has_better_window) is some(gap) {
+  add_gap(edit gaps, Span { start: 0, end: text_size }, hits, term_count, limit)
+  while chosen.size < count {
+    invariant is_heap(gaps.items(), has_better_window)
     invariant are_sound(gaps.items(), hits, limit)
+    invariant every gap in gaps.items() { has_its_best(gap, hits, term_count, limit) }
     invariant every window in chosen {
       every each in gaps.items() { are_apart(window.span, each.span) }
     }
 
-    invariant if chosen.size > 0 {
-      first == some(chosen[0])
-    } else if first is some(best) {
-      gaps.items() == [Gap { span: whole, best }]
-    } else {
-      gaps.size == 0
+    invariant every window in chosen { 0 < window.terms == terms_in(hits, term_count, window.span) }
+    invariant every rank, window in chosen {
+      is_best_left(window, chosen[..rank], hits, term_count, text_size, limit)
     }
 
+    // Nothing is lost: each window that could still be chosen is in one of the gaps.
+    invariant hold_the_rest(gaps.items(), chosen, hits, term_count, text_size, limit)
+
+    spec (earlier_gaps, earlier) = (gaps.items(), chosen)
+    gap = gaps.pop(has_better_window) else {
+      proof nothing_is_left(chosen, hits, term_count, text_size, limit)
+      break
+    }
+
+    proof best_gap_wins(gap, earlier_gaps, chosen, hits, term_count, text_size, limit)
     prove every window in chosen { are_apart(window.span, gap.span) }
     prove every each in gaps.items() { are_apart(each.span, gap.span) }
     chosen.push(gap.best)
@@ -58,6 +72,18 @@ pub fn best_windows(
     after = Span { start: gap.best.span.end, end: gap.span.end }
     add_gap(edit gaps, before, hits, term_count, limit)
     add_gap(edit gaps, after, hits, term_count, limit)
+    proof splitting_loses_nothing(
+      gap,
+      before,
+      after,
+      earlier_gaps,
+      gaps.items(),
+      earlier,
+      hits,
+      term_count,
+      text_size,
+      limit,
+    )
   }
 
   chosen
@@ -67,25 +93,30 @@ pub fn best_windows(
 fn add_gap(edit gaps: Heap<Gap>, span: Span, hits: [Hit], term_count: Size, limit: Size) {
   proved require is_sorted_by_end(hits), every hit in hits { hit.term < term_count }
   proved require every hit in hits { hit.span.start < hit.span.end }
-  proved require are_sound(gaps.items(), hits, limit)
+  proved require is_heap(gaps.items(), has_better_window), are_sound(gaps.items(), hits, limit)
   proved require every gap in gaps.items() { are_apart(gap.span, span) }
-  claim are_sound(gaps.items(), hits, limit)
-  claim every gap in gaps.items() { gap.span == span or (old gaps).items().has(gap) }
-  claim if old gaps.size == 0 {
-    if best_window(ending_in(hits, span), term_count, span.start, limit) is some(best) {
-      gaps.items() == [Gap { span, best }]
-    } else {
-      gaps.size == 0
-    }
+  claim is_heap(gaps.items(), has_better_window) and are_sound(gaps.items(), hits, limit)
+  claim every gap in (old gaps).items() { gaps.items().has(gap) }
+  claim every gap in gaps.items() {
+    (old gaps).items().has(gap) or (gap.span == span and has_its_best(gap, hits, term_count, limit))
   }
 
-  best = best_window(ending_in(hits, span), term_count, span.start, limit) else return
+  claim is_kept(span, gaps.items(), hits, term_count, limit)
+
+  found = best_window(ending_in(hits, span), term_count, span.start, limit)
+  proof sweeping_a_part(found, span, ending_in(hits, span), hits, term_count, limit)
+  best = found else return
   gaps.push(Gap { span, best }, has_better_window)
 }
 
 // Returns the hits whose last byte is in the span.
 pub fn ending_in(hits: [Hit], span: Span) -> [Hit] {
   proved require is_sorted_by_end(hits)
+  claim is_sorted_by_end(result)
+  claim every hit in result { hits.has(hit) and span.start < hit.span.end <= span.end }
+  claim every hit in hits {
+    if span.start < hit.span.end <= span.end { result.has(hit) }
+  }
 
   rest = hits[hits.partition_point(hit => hit.span.end <= span.start)..]
   rest[..rest.partition_point(hit => hit.span.end <= span.end)]
@@ -100,12 +131,27 @@ pub spec fn is_snug(span: Span, hits: [Hit], limit: Int) -> Bool {
     and any hit in hits { hit.span.end == span.end }
 }
 
-// Whether the gaps don't overlap, and each holds its window.
-spec fn are_sound(gaps: [Gap], hits: [Hit], limit: Int) -> Bool {
-  (every gap in gaps {
-    gap.span.covers(gap.best.span) and is_snug(gap.best.span, hits, limit)
-  })
-    and every j in 0..gaps.size {
-      every i in 0..j { are_apart(gaps[i].span, gaps[j].span) }
+// Whether no span that fits, and overlaps none of the windows that are taken, is better than
+// `best`.
+pub spec fn is_best_left(
+  best: Window?,
+  taken: [Window],
+  hits: [Hit],
+  term_count: Int,
+  text_size: Int,
+  limit: Int,
+) -> Bool {
+  opaque
+
+  every span: Span {
+    if is_free(span, taken, text_size, limit) {
+      holds_off(best, span, terms_in(hits, term_count, span))
     }
+  }
+}
+
+pub spec fn is_free(span: Span, taken: [Window], text_size: Int, limit: Int) -> Bool {
+  span.end <= text_size
+    and span.end - span.start <= limit
+    and every window in taken { are_apart(window.span, span) }
 }

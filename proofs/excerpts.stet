@@ -22,3 +22,39 @@ proof fn numbering_keeps_terms<Term: Key + Copy>(
 
   claim sweep.terms_in(hits, distinct_terms(matches).size, window) == terms_covered(matches, window)
 }
+
+// What the ranking found about windows and hits holds of the caller's passages and matches.
+proof fn ranks_carry_over<Term: Key + Copy>(
+  text: Str,
+  matches: [Match<Term>],
+  limit: Size,
+  passages: [Passage<Term>],
+  windows: [sweep.Window],
+  hits: [Hit],
+  term_count: Size,
+  is_boundary: fn(Str, Size) -> Bool,
+) {
+  require passages.size == windows.size
+  require every rank, window in windows { passages[rank].core == window.span }
+  require every window in windows { window.terms == terms_covered(matches, window.span) }
+  require every window: Span {
+    if is_whole_words(text, window, is_boundary) {
+      sweep.terms_in(hits, term_count, window) == terms_covered(matches, window)
+    }
+  }
+
+  require every rank, window in windows {
+    ranking.is_best_left(window, windows[..rank], hits, term_count, text.size, limit)
+  }
+
+  claim every rank, passage in passages {
+    every other: Span {
+      if is_left(text, other, limit, passages[..rank], is_boundary) {
+        is_no_worse(matches, passage.core, other)
+      }
+    }
+  } by {
+    prove ranking.is_free(other, windows[..rank], text.size, limit)
+    prove sweep.holds_off(windows[rank], other, sweep.terms_in(hits, term_count, other))
+  }
+}

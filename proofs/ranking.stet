@@ -1,0 +1,130 @@
+// The lemmas behind the proof that each window is the best that the earlier ones left.
+part of ranking
+
+// Whether the gaps don't overlap, and each holds its window.
+spec fn are_sound(gaps: [Gap], hits: [Hit], limit: Int) -> Bool {
+  (every gap in gaps {
+    gap.span.covers(gap.best.span) and is_snug(gap.best.span, hits, limit)
+  })
+    and every j in 0..gaps.size {
+      every i in 0..j { are_apart(gaps[i].span, gaps[j].span) }
+    }
+}
+
+// Whether no span that fits inside `part` is better than `best`.
+spec fn is_best_in(best: Window?, part: Span, hits: [Hit], term_count: Int, limit: Int) -> Bool {
+  opaque
+
+  every span: Span {
+    if part.covers(span) and span.end - span.start <= limit {
+      holds_off(best, span, terms_in(hits, term_count, span))
+    }
+  }
+}
+
+spec fn has_its_best(gap: Gap, hits: [Hit], term_count: Int, limit: Int) -> Bool {
+  0 < gap.best.terms == terms_in(hits, term_count, gap.best.span)
+    and is_best_in(gap.best, gap.span, hits, term_count, limit)
+}
+
+// Whether this part of the text is one of the gaps, or else has no window.
+spec fn is_kept(part: Span, gaps: [Gap], hits: [Hit], term_count: Int, limit: Int) -> Bool {
+  (any gap in gaps { gap.span == part }) or is_best_in(none, part, hits, term_count, limit)
+}
+
+// Whether each free span that covers a term is inside one of the gaps.
+spec fn hold_the_rest(
+  gaps: [Gap],
+  taken: [Window],
+  hits: [Hit],
+  term_count: Int,
+  text_size: Int,
+  limit: Int,
+) -> Bool {
+  opaque
+
+  every span: Span {
+    if is_free(span, taken, text_size, limit) and terms_in(hits, term_count, span) > 0 {
+      any gap in gaps { gap.span.covers(span) }
+    }
+  }
+}
+
+// The hits that end in a part of the text are all that a span inside it could cover.
+proof fn sweeping_a_part(
+  found: Window?,
+  part: Span,
+  swept: [Hit],
+  hits: [Hit],
+  term_count: Int,
+  limit: Int,
+) {
+  require every hit in hits { hit.span.start < hit.span.end }
+  require every hit in swept { hits.has(hit) }
+  require every hit in hits {
+    if part.start < hit.span.end <= part.end { swept.has(hit) }
+  }
+
+  require is_unbeaten(found, swept, term_count, part.start, limit)
+  claim is_best_in(found, part, hits, term_count, limit)
+  claim every span: Span {
+    if part.covers(span) {
+      terms_in(swept, term_count, span) == terms_in(hits, term_count, span)
+    }
+  }
+
+  prove every span: Span {
+    if part.covers(span) {
+      terms_in(swept, term_count, span) == terms_in(hits, term_count, span)
+    }
+  }
+}
+
+proof fn nothing_is_left(
+  taken: [Window],
+  hits: [Hit],
+  term_count: Int,
+  text_size: Int,
+  limit: Int,
+) {
+  require hold_the_rest([], taken, hits, term_count, text_size, limit)
+  claim is_best_left(none, taken, hits, term_count, text_size, limit)
+}
+
+// The best of the gaps' windows is the best that's left anywhere.
+proof fn best_gap_wins(
+  best: Gap,
+  gaps: [Gap],
+  taken: [Window],
+  hits: [Hit],
+  term_count: Int,
+  text_size: Int,
+  limit: Int,
+) {
+  require hold_the_rest(gaps, taken, hits, term_count, text_size, limit), best.best.terms > 0
+  require every gap in gaps { has_its_best(gap, hits, term_count, limit) }
+  require every gap in gaps { not has_better_window(gap, best) }
+  claim is_best_left(best.best, taken, hits, term_count, text_size, limit)
+}
+
+// A span that's in a gap, and doesn't overlap its window, is before that window or after it.
+proof fn splitting_loses_nothing(
+  split: Gap,
+  before: Span,
+  after: Span,
+  earlier_gaps: [Gap],
+  gaps: [Gap],
+  taken: [Window],
+  hits: [Hit],
+  term_count: Int,
+  text_size: Int,
+  limit: Int,
+) {
+  require hold_the_rest(earlier_gaps, taken, hits, term_count, text_size, limit)
+  require every gap in earlier_gaps { gap == split or gaps.has(gap) }
+  require before.start == split.span.start, before.end == split.best.span.start
+  require after.start == split.best.span.end, after.end == split.span.end
+  require is_kept(before, gaps, hits, term_count, limit)
+  require is_kept(after, gaps, hits, term_count, limit)
+  claim hold_the_rest(gaps, taken + [split.best], hits, term_count, text_size, limit)
+}
