@@ -4,7 +4,7 @@
 
 pub module
 
-part proofs/excerpts
+part proofs/excerpts, proofs/highlights
 
 import ./ranking
 import ./span
@@ -114,6 +114,10 @@ pub fn pick<Term: Key + Copy>(
     }
   }
 
+  claim if succeeds {
+    every passage in result { is_highlighted(text, matches, passage, is_boundary) }
+  }
+
   check_matches(text, matches)
   (hits, terms) = widened_hits(text, matches, is_boundary)
   windows = ranking.best_windows(hits, terms.size, text.size, limit, count)
@@ -122,6 +126,10 @@ pub fn pick<Term: Key + Copy>(
   spans = surroundings.add_context(text, cores, limit, context, is_boundary)
   passages = List.filled_by(cores.size, rank => passage_at(spans[rank], cores[rank], hits, terms))
   proof ranks_carry_over(text, matches, limit, passages, windows, hits, terms.size, is_boundary)
+  prove every passage in passages { is_highlighted(text, matches, passage, is_boundary) } by {
+    highlights_carry_over(text, matches, passage, hits, terms, is_boundary)
+  }
+
   passages
 }
 
@@ -172,6 +180,7 @@ fn widened_hits<Term: Key + Copy>(
   claim sweep.is_sorted_by_end(result.0) and every hit in result.0 { hit.term < result.1.size }
   claim every hit in result.0 { hit.span.start < hit.span.end <= text.size }
   claim every hit in result.0 { is_whole_words(text, hit.span, is_boundary) }
+  claim are_widened(text, matches, result.0, result.1, is_boundary)
   claim every window: Span {
     if is_whole_words(text, window, is_boundary) {
       sweep.terms_in(result.0, result.1.size, window) == terms_covered(matches, window)
@@ -236,13 +245,38 @@ fn passage_at<Term: Key + Copy>(
   terms: [Term],
 ) -> Passage<Term> {
   proved require sweep.is_sorted_by_end(hits)
+  proved require every hit in hits { hit.term < terms.size and hit.span.start < hit.span.end }
   claim result.span == shown and result.core == core
+  claim marks_hits_in(shown, result.highlights, hits, terms)
+
+  inside = hits_inside(hits, shown)
+  highlights = highlights_of(inside, terms)
+  Passage { span: shown, core, terms: Set.of(inside.map(hit => terms[hit.term])), highlights }
+}
+
+// Returns the hits that the span covers, sorted by their starts.
+fn hits_inside(hits: [Hit], shown: Span) -> List<Hit> {
+  proved require sweep.is_sorted_by_end(hits), every hit in hits { hit.span.start < hit.span.end }
+  claim widening.is_sorted_by_start(result) and are_inside(result, hits, shown)
 
   var inside = ranking.ending_in(hits, shown).filter(hit => shown.covers(hit.span))
   inside.sort_by_int(hit => hit.span.start)
+  inside
+}
+
+// Gives each hit a highlight, which it shares with any that it overlaps.
+fn highlights_of<Term: Key + Copy>(hits: [Hit], terms: [Term]) -> List<Highlight<Term>> {
+  proved require widening.is_sorted_by_start(hits)
+  proved require every hit in hits { hit.term < terms.size and hit.span.start < hit.span.end }
+  claim marks_hits(result, hits, terms)
 
   var highlights = List<Highlight<Term>>()
-  for hit in inside {
+  for done, hit in hits {
+    invariant are_in_order(highlights)
+    invariant every highlight in highlights { is_run(highlight.span, hits[..done]) }
+    invariant every highlight in highlights { has_no_other_terms(highlight, hits[..done], terms) }
+    invariant every each in hits[..done] { is_marked(each, highlights, terms) }
+
     if edit highlights.last() is some(last) and hit.span.start < last.span.end {
       last.span.end = max(last.span.end, hit.span.end)
       last.terms.add(terms[hit.term])
@@ -251,7 +285,7 @@ fn passage_at<Term: Key + Copy>(
     }
   }
 
-  Passage { span: shown, core, terms: Set.of(inside.map(hit => terms[hit.term])), highlights }
+  highlights
 }
 
 // The claims above are written in terms of these definitions.
@@ -262,9 +296,68 @@ spec fn terms_covered<Term: Key + Copy>(matches: [Match<Term>], window: Span) ->
 }
 
 spec fn has_match<Term: Key + Copy>(matches: [Match<Term>], term: Term, window: Span) -> Bool {
-  any each in matches {
-    each.term == term and window.start <= each.start < each.end <= window.end
+  any each in matches { each.term == term and is_inside(each, window) }
+}
+
+// An empty match isn't inside anything.
+spec fn is_inside<Term>(each: Match<Term>, window: Span) -> Bool {
+  window.start <= each.start < each.end <= window.end
+}
+
+// Whether these are exactly the terms that have a match wholly inside the window.
+spec fn are_terms_in<Term: Key + Copy>(
+  terms: Set<Term>,
+  matches: [Match<Term>],
+  window: Span,
+) -> Bool {
+  (every term in terms { has_match(matches, term, window) }) and every each in matches {
+    if is_inside(each, window) { terms.has(each.term) }
   }
+}
+
+// Whether every match that the passage covers is highlighted, and nothing else is.
+spec fn is_highlighted<Term: Key + Copy>(
+  text: Str,
+  matches: [Match<Term>],
+  passage: Passage<Term>,
+  is_boundary: fn(Str, Size) -> Bool,
+) -> Bool {
+  opaque
+
+  are_in_order(passage.highlights)
+    and (every each in matches {
+      if is_inside(each, passage.span) {
+        any highlight in passage.highlights { is_inside(each, highlight.span) }
+      }
+    })
+    and every highlight in passage.highlights {
+      passage.span.covers(highlight.span)
+        and is_matched_words(text, matches, highlight.span, is_boundary)
+        and are_terms_in(highlight.terms, matches, highlight.span)
+    }
+}
+
+spec fn are_in_order<Term: Key + Copy>(highlights: [Highlight<Term>]) -> Bool {
+  every j in 0..highlights.size {
+    every i in 0..j { highlights[i].span.end <= highlights[j].span.start }
+  }
+}
+
+// Whether the window is a word with a match in it, or several words that matches tie together. So
+// it has no word that no match touches, and can't be cut in two without cutting a match.
+spec fn is_matched_words<Term: Key + Copy>(
+  text: Str,
+  matches: [Match<Term>],
+  window: Span,
+  is_boundary: fn(Str, Size) -> Bool,
+) -> Bool {
+  is_whole_words(text, window, is_boundary)
+    and (any each in matches { is_inside(each, window) })
+    and every at in window.start + 1..window.end {
+      if widening.is_aligned(text, at, is_boundary) {
+        any each in matches { is_inside(each, window) and each.start < at < each.end }
+      }
+    }
 }
 
 spec fn distinct_terms<Term: Key + Copy>(matches: [Match<Term>]) -> [Term] {

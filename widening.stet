@@ -151,7 +151,7 @@ pub spec fn is_edge_after(
     and every inside in at..edge { not is_aligned(text, inside, is_boundary) }
 }
 
-spec fn is_sorted_by_start(hits: [Hit]) -> Bool {
+pub spec fn is_sorted_by_start(hits: [Hit]) -> Bool {
   every j in 0..hits.size {
     every i in 0..j { hits[i].span.start <= hits[j].span.start }
   }

@@ -57,4 +57,13 @@ proof fn ranks_carry_over<Term: Key + Copy>(
     prove ranking.is_free(other, windows[..rank], text.size, limit)
     prove sweep.holds_off(windows[rank], other, sweep.terms_in(hits, term_count, other))
   }
+
+  claim every other: Span {
+    if ranking.is_best_left(none, windows, hits, term_count, text.size, limit)
+        and is_left(text, other, limit, passages, is_boundary) {
+      terms_covered(matches, other) == 0
+    }
+  } by {
+    prove ranking.is_free(other, windows, text.size, limit)
+  }
 }
