@@ -114,6 +114,14 @@ pub fn pick<Term: Key + Copy>(
     }
   }
 
+  // Context never brings in a term that the core lacks.
+  claim if succeeds {
+    every passage in result {
+      are_terms_in(passage.terms, matches, passage.core)
+        and are_terms_in(passage.terms, matches, passage.span)
+    }
+  }
+
   claim if succeeds {
     every passage in result { is_highlighted(text, matches, passage, is_boundary) }
   }
@@ -128,6 +136,15 @@ pub fn pick<Term: Key + Copy>(
   proof ranks_carry_over(text, matches, limit, passages, windows, hits, terms.size, is_boundary)
   prove every passage in passages { is_highlighted(text, matches, passage, is_boundary) } by {
     highlights_carry_over(text, matches, passage, hits, terms, is_boundary)
+  }
+
+  prove every rank, passage in passages {
+    are_terms_in(passage.terms, matches, passage.core)
+      and are_terms_in(passage.terms, matches, passage.span)
+  } by {
+    terms_carry_over(text, matches, passage, hits, terms, is_boundary)
+    prove is_left(text, passage.span, limit, passages[..rank], is_boundary)
+    context_adds_no_term(matches, passage)
   }
 
   passages
@@ -248,6 +265,7 @@ fn passage_at<Term: Key + Copy>(
   proved require every hit in hits { hit.term < terms.size and hit.span.start < hit.span.end }
   claim result.span == shown and result.core == core
   claim marks_hits_in(shown, result.highlights, hits, terms)
+  claim are_terms_of_hits_in(shown, result.terms, hits, terms)
 
   inside = hits_inside(hits, shown)
   highlights = highlights_of(inside, terms)
@@ -310,6 +328,8 @@ spec fn are_terms_in<Term: Key + Copy>(
   matches: [Match<Term>],
   window: Span,
 ) -> Bool {
+  opaque
+
   (every term in terms { has_match(matches, term, window) }) and every each in matches {
     if is_inside(each, window) { terms.has(each.term) }
   }
@@ -363,6 +383,11 @@ spec fn is_matched_words<Term: Key + Copy>(
 spec fn distinct_terms<Term: Key + Copy>(matches: [Match<Term>]) -> [Term] {
   claim every j in 0..result.size {
     every i in 0..j { result[i] != result[j] }
+  }
+
+  claim every each in matches { result.has(each.term) }
+  claim every term in result {
+    any each in matches { each.term == term }
   }
 
   last = matches.last() else return []

@@ -1,4 +1,4 @@
-// The lemmas behind the proof that the highlights mark the matches, and nothing else.
+// The lemmas behind the proof that the highlights and terms are those of the matches.
 part of excerpts
 
 // Whether the hit is the match, with its term numbered and its range widened to whole words.
@@ -117,4 +117,45 @@ proof fn highlights_carry_over<Term: Key + Copy>(
   require is_whole_words(text, passage.span, is_boundary)
   require marks_hits_in(passage.span, passage.highlights, hits, terms)
   claim is_highlighted(text, matches, passage, is_boundary)
+}
+
+spec fn are_terms_of_hits_in<Term: Key + Copy>(
+  window: Span,
+  found: Set<Term>,
+  hits: [Hit],
+  terms: [Term],
+) -> Bool {
+  opaque
+
+  (every term in found {
+    any hit in hits { window.covers(hit.span) and terms.get(hit.term) == term }
+  })
+    and every hit in hits {
+      if window.covers(hit.span) { hit.term < terms.size and found.has(terms[hit.term]) }
+    }
+}
+
+proof fn terms_carry_over<Term: Key + Copy>(
+  text: Str,
+  matches: [Match<Term>],
+  passage: Passage<Term>,
+  hits: [Hit],
+  terms: [Term],
+  is_boundary: fn(Str, Size) -> Bool,
+) {
+  require are_widened(text, matches, hits, terms, is_boundary)
+  require is_whole_words(text, passage.span, is_boundary)
+  require are_terms_of_hits_in(passage.span, passage.terms, hits, terms)
+  claim are_terms_in(passage.terms, matches, passage.span)
+}
+
+// The span covers all of the core's terms. If it covered another, it would have beaten the core.
+proof fn context_adds_no_term<Term: Key + Copy>(matches: [Match<Term>], passage: Passage<Term>) {
+  require passage.span.covers(passage.core), is_no_worse(matches, passage.core, passage.span)
+  require are_terms_in(passage.terms, matches, passage.span)
+  claim are_terms_in(passage.terms, matches, passage.core)
+
+  prove every term in distinct_terms(matches) {
+    if has_match(matches, term, passage.span) { has_match(matches, term, passage.core) }
+  }
 }
