@@ -152,8 +152,20 @@ pub fn pick<Term: Key + Copy>(
 
 // Cuts the passage into its highlights and the plain text around them, in order, for markup.
 pub fn Passage.pieces<Term: Key + Copy>(self) -> List<Piece<Term>> {
+  claim identical(highlights_among(result), @highlights)
+  claim if are_in_order(@highlights) and every each in @highlights { @span.covers(each.span) } {
+    run_end_to_end(result, @span.start, @span.end)
+  }
+
   var pieces = List<Piece<Term>>(), at = @span.start
-  for highlight in @highlights {
+  for done, highlight in @highlights {
+    invariant identical(highlights_among(pieces), @highlights[..done])
+    invariant at == if done == 0 { @span.start } else { @highlights[done - 1].span.end }
+    invariant if are_in_order(@highlights)
+        and every each in @highlights { @span.covers(each.span) } {
+      run_end_to_end(pieces, @span.start, at)
+    }
+
     if at < highlight.span.start {
       pieces.push(:plain(Span { start: at, end: highlight.span.start }))
     }
@@ -415,6 +427,25 @@ spec fn is_no_worse<Term: Key + Copy>(matches: [Match<Term>], best: Span, other:
   if terms != other_terms { return terms > other_terms }
   if best.size() != other.size() { return best.size() < other.size() }
   best.start <= other.start
+}
+
+spec fn highlights_among<Term: Key + Copy>(pieces: [Piece<Term>]) -> [Highlight<Term>] {
+  pieces.flat_map(piece => if piece is :highlighted(highlight) { [highlight] } else { [] })
+}
+
+// Whether the pieces lead from `start` to `end`, with no byte left out or repeated.
+spec fn run_end_to_end<Term: Key + Copy>(pieces: [Piece<Term>], start: Int, end: Int) -> Bool {
+  if pieces.is_empty() { return start == end }
+  span_of(pieces[0]).start == start
+    and span_of(pieces[pieces.size - 1]).end == end
+    and every i in 1..pieces.size { span_of(pieces[i - 1]).end == span_of(pieces[i]).start }
+}
+
+spec fn span_of<Term: Key + Copy>(piece: Piece<Term>) -> Span {
+  match piece {
+    :plain(plain) => plain
+    :highlighted(highlight) => highlight.span
+  }
 }
 
 spec fn is_range_of(text: Str, start: Int, end: Int) -> Bool {
