@@ -77,6 +77,12 @@ pub fn pick<Term: Key + Copy>(
     }
   }
 
+  claim if succeeds {
+    every passage in result {
+      every each in passage.highlights { is_range_of(text, each.span.start, each.span.end) }
+    }
+  }
+
   claim if succeeds { span.never_overlap(result.map(passage => passage.span)) }
 
   // Trying every word-aligned window within the limit finds none better than the first passage.
@@ -134,7 +140,10 @@ pub fn pick<Term: Key + Copy>(
   spans = surroundings.add_context(text, cores, limit, context, is_boundary)
   passages = List.filled_by(cores.size, rank => passage_at(spans[rank], cores[rank], hits, terms))
   proof ranks_carry_over(text, matches, limit, passages, windows, hits, terms.size, is_boundary)
-  prove every passage in passages { is_highlighted(text, matches, passage, is_boundary) } by {
+  prove every passage in passages {
+    is_highlighted(text, matches, passage, is_boundary)
+      and every each in passage.highlights { is_range_of(text, each.span.start, each.span.end) }
+  } by {
     highlights_carry_over(text, matches, passage, hits, terms, is_boundary)
   }
 
@@ -153,6 +162,8 @@ pub fn pick<Term: Key + Copy>(
 // Cuts the passage into its highlights and the plain text around them, in order, for markup.
 pub fn Passage.pieces<Term: Key + Copy>(self) -> List<Piece<Term>> {
   claim identical(highlights_among(result), @highlights)
+  claim every piece in result { is_cut_at(span_of(piece).start, self) }
+  claim every piece in result { is_cut_at(span_of(piece).end, self) }
   claim if are_in_order(@highlights) and every each in @highlights { @span.covers(each.span) } {
     run_end_to_end(result, @span.start, @span.end)
   }
@@ -160,6 +171,8 @@ pub fn Passage.pieces<Term: Key + Copy>(self) -> List<Piece<Term>> {
   var pieces = List<Piece<Term>>(), at = @span.start
   for done, highlight in @highlights {
     invariant identical(highlights_among(pieces), @highlights[..done])
+    invariant every piece in pieces { is_cut_at(span_of(piece).start, self) }
+    invariant every piece in pieces { is_cut_at(span_of(piece).end, self) }
     invariant at == if done == 0 { @span.start } else { @highlights[done - 1].span.end }
     invariant if are_in_order(@highlights)
         and every each in @highlights { @span.covers(each.span) } {
@@ -439,6 +452,13 @@ spec fn run_end_to_end<Term: Key + Copy>(pieces: [Piece<Term>], start: Int, end:
   span_of(pieces[0]).start == start
     and span_of(pieces[pieces.size - 1]).end == end
     and every i in 1..pieces.size { span_of(pieces[i - 1]).end == span_of(pieces[i]).start }
+}
+
+// Whether the passage or one of its highlights starts or ends at this offset.
+spec fn is_cut_at<Term: Key + Copy>(at: Int, passage: Passage<Term>) -> Bool {
+  at == passage.span.start
+    or at == passage.span.end
+    or any each in passage.highlights { at == each.span.start or at == each.span.end }
 }
 
 spec fn span_of<Term: Key + Copy>(piece: Piece<Term>) -> Span {

@@ -14,6 +14,7 @@ pub fn add_context(
 ) -> List<Span> {
   proved require never_overlap(cores)
   proved require every core in cores { 0 < core.size() <= limit and core.end <= text.size }
+  proved require every core in cores { text.is_boundary(core.start) and text.is_boundary(core.end) }
   claim result.size == cores.size and never_overlap(result)
   claim every i, core in cores { result[i].covers(core) and result[i].size() <= limit }
   claim every i, core in cores {
@@ -68,6 +69,7 @@ fn grow(
   is_boundary: fn(Str, Size) -> Bool,
 ) -> Span {
   proved require room.covers(core) and core.size() <= limit
+  proved require text.is_boundary(core.start), text.is_boundary(core.end)
   claim room.covers(result) and result.covers(core) and result.size() <= limit
   claim if is_whole_words(text, core, is_boundary) { is_whole_words(text, result, is_boundary) }
 
@@ -79,7 +81,7 @@ fn grow(
 
 // Returns the earliest good place to start in low..=high, where `high` is an edge.
 fn start_between(text: Str, low: Size, high: Size, is_boundary: fn(Str, Size) -> Bool) -> Size {
-  proved require low <= high
+  proved require low <= high, text.is_boundary(high)
   claim low <= result <= high
   claim result == high or is_aligned(text, result, is_boundary)
 
@@ -91,7 +93,7 @@ fn start_between(text: Str, low: Size, high: Size, is_boundary: fn(Str, Size) ->
 
 // Returns the latest good place to end in low..=high, where `low` is an edge.
 fn end_between(text: Str, low: Size, high: Size, is_boundary: fn(Str, Size) -> Bool) -> Size {
-  proved require low <= high
+  proved require low <= high, text.is_boundary(low)
   claim low <= result <= high
   claim result == low or is_aligned(text, result, is_boundary)
 

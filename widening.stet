@@ -114,6 +114,8 @@ fn widen_ends(text: Str, edit hits: [Hit], is_boundary: fn(Str, Size) -> Bool) {
 pub spec fn is_aligned(text: Str, at: Size, is_boundary: fn(Str, Size) -> Bool) -> Bool {
   opaque
 
+  claim if result { text.is_boundary(at) }
+
   is_edge(text, at, is_boundary) returns _ and is_edge(text, at, is_boundary)
 }
 

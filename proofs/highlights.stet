@@ -117,6 +117,7 @@ proof fn highlights_carry_over<Term: Key + Copy>(
   require is_whole_words(text, passage.span, is_boundary)
   require marks_hits_in(passage.span, passage.highlights, hits, terms)
   claim is_highlighted(text, matches, passage, is_boundary)
+  claim every each in passage.highlights { is_range_of(text, each.span.start, each.span.end) }
 }
 
 spec fn are_terms_of_hits_in<Term: Key + Copy>(
