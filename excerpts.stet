@@ -4,7 +4,7 @@
 
 pub module
 
-part proofs/excerpts, proofs/highlights
+part proofs/excerpts, proofs/highlights, proofs/order
 
 import ./ranking
 import ./span
@@ -59,6 +59,7 @@ pub fn pick<Term: Key + Copy>(
   is_boundary: fn(Str, Size) -> Bool = is_word_boundary,
 ) -> List<Passage<Term>> fails BadMatch {
   claim fails == matches.any(each => not is_range_of(text, each.start, each.end))
+  claim if fails BadMatch(bad) { is_earliest_bad(text, matches, bad) }
   claim if succeeds { result.size <= count }
   claim if succeeds {
     every passage in result {
@@ -132,6 +133,9 @@ pub fn pick<Term: Key + Copy>(
     every passage in result { is_highlighted(text, matches, passage, is_boundary) }
   }
 
+  // Context depends on the matches only through the cores.
+  claim if succeeds { has_its_context(text, result, limit, context, is_boundary) }
+
   check_matches(text, matches)
   (hits, terms) = widened_hits(text, matches, is_boundary)
   windows = ranking.best_windows(hits, terms.size, text.size, limit, count)
@@ -139,6 +143,9 @@ pub fn pick<Term: Key + Copy>(
   cores = windows.map(window => window.span)
   spans = surroundings.add_context(text, cores, limit, context, is_boundary)
   passages = List.filled_by(cores.size, rank => passage_at(spans[rank], cores[rank], hits, terms))
+  prove passages.map(passage => passage.core) == cores
+  prove passages.map(passage => passage.span) == spans
+  prove has_its_context(text, passages, limit, context, is_boundary)
   proof ranks_carry_over(text, matches, limit, passages, windows, hits, terms.size, is_boundary)
   prove every passage in passages {
     is_highlighted(text, matches, passage, is_boundary)
@@ -204,6 +211,7 @@ pub fn is_word_boundary(text: Str, at: Size) -> Bool {
 // Reports the earliest bad match in the text, so that even a failure doesn't depend on their order.
 fn check_matches<Term>(text: Str, matches: [Match<Term>]) fails BadMatch {
   claim fails == matches.any(each => not is_range_of(text, each.start, each.end))
+  claim if fails BadMatch(named) { is_earliest_bad(text, matches, named) }
 
   bad = matches.filter_map(each => {
     if text.slice(each.start, each.end) is none { some((each.start, each.end)) } else { none }
@@ -466,6 +474,29 @@ spec fn span_of<Term: Key + Copy>(piece: Piece<Term>) -> Span {
     :plain(plain) => plain
     :highlighted(highlight) => highlight.span
   }
+}
+
+spec fn has_its_context<Term: Key + Copy>(
+  text: Str,
+  passages: [Passage<Term>],
+  limit: Size,
+  context: Size,
+  is_boundary: fn(Str, Size) -> Bool,
+) -> Bool {
+  opaque
+
+  cores = passages.map(passage => passage.core)
+  surroundings.add_context(text, cores, limit, context, is_boundary) returns _
+    and surroundings.add_context(text, cores, limit, context, is_boundary)
+      == passages.map(passage => passage.span)
+}
+
+spec fn is_earliest_bad<Term>(text: Str, matches: [Match<Term>], bad: BadMatch) -> Bool {
+  not is_range_of(text, bad.start, bad.end)
+    and (any each in matches { each.start == bad.start and each.end == bad.end })
+    and every each in matches {
+      is_range_of(text, each.start, each.end) or (bad.start, bad.end) <= (each.start, each.end)
+    }
 }
 
 spec fn is_range_of(text: Str, start: Int, end: Int) -> Bool {

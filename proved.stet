@@ -1,6 +1,6 @@
 // A function that takes a closure is only proved for the closures that something gives it. This one
 // gives `pick` a test that may put boundaries anywhere. The package's users can't import it.
-import ./excerpts { Match, Passage }
+import ./excerpts { BadMatch, Match, Passage }
 
 pub fn pick_with_any_boundaries(
   text: Str,
@@ -48,4 +48,47 @@ pub fn cut_out_pieces(text: Str, matches: [Match<Int>], limit: Size, count: Size
       }
     }
   }
+}
+
+// The order of the matches doesn't matter, and nor do repeats.
+pub fn agrees_in_any_order(
+  text: Str,
+  a: [Match<Int>],
+  b: [Match<Int>],
+  limit: Size,
+  count: Size,
+  context: Size,
+  boundaries: [Size],
+) -> Bool {
+  proved require excerpts.are_same_matches(a, b)
+  claim result
+
+  agrees(text, a, b, limit, count, context, (_, at) => boundaries.has(at))
+    and agrees(text, a, b, limit, count, context, excerpts.is_word_boundary)
+}
+
+// Whether both calls return equal passages, or both refuse the same match.
+fn agrees(
+  text: Str,
+  a: [Match<Int>],
+  b: [Match<Int>],
+  limit: Size,
+  count: Size,
+  context: Size,
+  is_boundary: fn(Str, Size) -> Bool,
+) -> Bool {
+  proved require excerpts.are_same_matches(a, b)
+  claim result
+
+  first = excerpts.pick(text, a, limit, count, context, is_boundary) catch refusal {
+    _ = excerpts.pick(text, b, limit, count, context, is_boundary) catch other {
+      return other == refusal
+    }
+
+    return false
+  }
+
+  second = excerpts.pick(text, b, limit, count, context, is_boundary) catch _ { return false }
+  proof excerpts.results_agree(text, a, b, limit, count, context, first, second, is_boundary)
+  first == second
 }
