@@ -40,4 +40,14 @@ fn main() {
   time_repeated("flags", "🇫🇷", 10)
   time_repeated("emoji", "👍🏽", 10)
   time_repeated("ties", "a ", 100)
+
+  // When windows tie, each passage costs a whole sweep. That's slower when the terms come in no
+  // pattern, or when the window holds thousands of them.
+  repeated = "word ".repeat(size)
+  var mixed = List.filled_by(size, i => Match { term: rng.below(8), start: 5 * i, end: 5 * i + 4 })
+  time("ties of 8 terms", repeated, mixed, 200, 100)
+
+  rng.shuffle(edit mixed)
+  distinct = List.filled_by(size, i => Match { ..mixed[i], term: i })
+  time("ties of distinct terms", repeated, distinct, 50_000, 50)
 }

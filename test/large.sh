@@ -1,6 +1,6 @@
 #!/bin/sh
-# Runs the benchmark, which takes a few seconds. If any of its cases took quadratic time, it would
-# need hours.
+# Runs the benchmark, which takes under ten seconds. If any of its cases took quadratic time, it
+# would need hours.
 set -e
 mkdir -p tmp
 stet build bench/main.stet -o tmp/bench
@@ -18,4 +18,6 @@ accents: 0 passages
 flags: 0 passages
 emoji: 10 passages
 ties: 100 passages
+ties of 8 terms: 100 passages
+ties of distinct terms: 50 passages
 END

@@ -145,6 +145,25 @@ test "the better passage gets the words between two, and a match in its context 
   expect pick("a b a", search("a b a", "a"), 9, context: 9)[0].highlights.size == 2
 }
 
+test "more passages don't mean more calls of the caller's test, beyond those for their context" {
+  text = "ab ".repeat(300)
+  matches = search(text, "a")
+  var calls = List<Int>()
+  for count in [1, 300] {
+    var asked = 0
+    passages = pick(text, matches, 99, count, is_boundary: (whole, at) => {
+      asked += 1
+      whole[at] == ' ' or whole[at - 1] == ' '
+    })
+
+    expect passages.size == count
+    calls.push(asked)
+  }
+
+  // Looking for context asks once about each end, and once more about the start.
+  expect calls[0] <= 2 * text.size and calls[1] <= calls[0] + 3 * 300
+}
+
 type Risk = indemnity | penalty
 
 test "a term can be a variant or a borrowed string" {
