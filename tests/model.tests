@@ -113,6 +113,30 @@ test "even with context, no passage is too long, splits a word or overlaps anoth
   }
 }
 
+// The text is all letters here, so no context is dropped for being a space or a closing mark.
+test "context stops only where one more word wouldn't fit, and each side gets its half" (
+  seed: u32,
+) {
+  for drawn in draw_cases(seed) {
+    case = Case { ..drawn, text: "a".repeat(drawn.text.size), has_own_test: true }
+    passages = case.picked(99)
+    for rank, passage in passages {
+      Span { start, end } = passage.span
+      core = passage.core
+
+      // A better passage has already taken its context, and a worse one hasn't.
+      taken = passages[..rank].map(each => each.span) + passages[rank + 1..].map(each => each.core)
+      half = (case.limit - core.size()) / 2
+      for at in case.edges.filter(edge => edge < start or end < edge) {
+        wider = Span { start: min(at, start), end: max(at, end) }
+        added = max(core.start - at, at - core.end)
+        is_free = taken.all(other => other.end <= wider.start or wider.end <= other.start)
+        if is_free and added <= case.context { expect wider.size() > case.limit and added > half }
+      }
+    }
+  }
+}
+
 // A highlight is a run of words that matches touch. It's only cut where no match reaches across.
 fn Case.model_highlights(self, window: Span) -> List<Span> {
   inside = @matches_in(window)
