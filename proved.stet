@@ -92,3 +92,17 @@ fn agrees(
   proof excerpts.results_agree(text, a, b, limit, count, context, first, second, is_boundary)
   first == second
 }
+
+// A generic function is only proved for the types that something gives it, and most terms are text.
+pub fn pick_with_text_terms(
+  text: Str,
+  matches: [Match<Text>],
+  limit: Size,
+  count: Size,
+  context: Size,
+) -> List<Passage<Text>> {
+  claim never panics
+  claim terminates
+
+  excerpts.pick(text, matches, limit, count, context)
+}

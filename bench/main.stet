@@ -7,6 +7,7 @@ const size = 1_000_000
 fn time(name: Str, text: Str, matches: [Match<Int>], limit: Size, count: Size) {
   start = Clock.monotonic()
   passages = excerpts.pick(text, matches, limit, count, context: 40)
+  for passage in passages { _ = passage.pieces() }
   Console.print("{name}: {passages.size} passages in {(Clock.monotonic() - start).ms()} ms")
 }
 
