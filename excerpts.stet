@@ -145,7 +145,6 @@ pub fn pick<Term: Key + Copy>(
   passages = List.filled_by(cores.size, rank => passage_at(spans[rank], cores[rank], hits, terms))
   prove passages.map(passage => passage.core) == cores
   prove passages.map(passage => passage.span) == spans
-  prove has_its_context(text, passages, limit, context, is_boundary)
   proof ranks_carry_over(text, matches, limit, passages, windows, hits, terms.size, is_boundary)
   prove every passage in passages {
     is_highlighted(text, matches, passage, is_boundary)
@@ -177,9 +176,6 @@ pub fn Passage.pieces<Term: Key + Copy>(self) -> List<Piece<Term>> {
 
   var pieces = List<Piece<Term>>(), at = @span.start
   for done, highlight in @highlights {
-    invariant identical(highlights_among(pieces), @highlights[..done])
-    invariant every piece in pieces { is_cut_at(span_of(piece).start, self) }
-    invariant every piece in pieces { is_cut_at(span_of(piece).end, self) }
     invariant at == if done == 0 { @span.start } else { @highlights[done - 1].span.end }
     invariant if are_in_order(@highlights)
         and every each in @highlights { @span.covers(each.span) } {
@@ -323,9 +319,7 @@ fn highlights_of<Term: Key + Copy>(hits: [Hit], terms: [Term]) -> List<Highlight
 
   var highlights = List<Highlight<Term>>()
   for done, hit in hits {
-    invariant are_in_order(highlights)
     invariant every highlight in highlights { is_run(highlight.span, hits[..done]) }
-    invariant every highlight in highlights { has_no_other_terms(highlight, hits[..done], terms) }
     invariant every each in hits[..done] { is_marked(each, highlights, terms) }
 
     if edit highlights.last() is some(last) and hit.span.start < last.span.end {

@@ -46,6 +46,8 @@ pub fn best_windows(
     }
 
     invariant every window in chosen { 0 < window.terms == terms_in(hits, term_count, window.span) }
+
+    // Each window was the best that was left when it was chosen.
     invariant every rank, window in chosen {
       is_best_left(window, chosen[..rank], hits, term_count, text_size, limit)
     }
@@ -54,18 +56,11 @@ pub fn best_windows(
     invariant hold_the_rest(gaps.items(), chosen, hits, term_count, text_size, limit)
 
     spec (earlier_gaps, earlier) = (gaps.items(), chosen)
-    gap = gaps.pop(has_better_window) else {
-      proof nothing_is_left(chosen, hits, term_count, text_size, limit)
-      break
-    }
+    gap = gaps.pop(has_better_window) else break
 
     proof best_gap_wins(gap, earlier_gaps, chosen, hits, term_count, text_size, limit)
-    prove every window in chosen { are_apart(window.span, gap.span) }
     prove every each in gaps.items() { are_apart(each.span, gap.span) }
     chosen.push(gap.best)
-    prove every window in chosen {
-      every each in gaps.items() { are_apart(window.span, each.span) }
-    }
 
     if chosen.size == count { break }
     before = Span { start: gap.span.start, end: gap.best.span.start }

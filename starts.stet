@@ -49,12 +49,6 @@ pub fn Starts.drop_before(edit self, reach: Size) -> Size? {
 
   loop {
     decreases @queue.size
-    invariant is_heap(@queue.items(), is_earlier)
-    invariant every start in @queue.items() { start.term < @latest.size }
-    invariant every term in 0..@latest.size {
-      if @latest[term] is some(at) { @queue.items().has(Start { at, term }) }
-    }
-
     invariant every term in 0..@latest.size {
       @latest[term] == (old @latest)[term]
         or (@latest[term] is none and (old @latest)[term] is some(at) and at < reach)

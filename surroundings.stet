@@ -40,10 +40,6 @@ pub fn add_context(
       every i in 0..done { are_apart(grown[i], cores[j]) }
     }
 
-    invariant every i in 0..done {
-      if is_whole_words(text, cores[i], is_boundary) { is_whole_words(text, grown[i], is_boundary) }
-    }
-
     place = taken.partition_point(other => other.start < core.start)
     prove place < taken.size and taken[place] == core
     free_start = if place > 0 { taken[place - 1].end } else { 0 }

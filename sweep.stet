@@ -54,6 +54,8 @@ pub fn best_window(hits: [Hit], term_count: Size, from: Size, limit: Size) -> Wi
     spec reached = reach
     if earliest is some(start) {
       window = Window { span: Span { start, end: hit.span.end }, terms: starts.terms }
+
+      // The window really covers the terms that it counts.
       proof covers_its_terms(starts.latest, hits, done, reach, window.span)
       if best is not some(other) or window.beats(other) { best = window }
     }

@@ -55,7 +55,6 @@ proof fn ranks_carry_over<Term: Key + Copy>(
     }
   } by {
     prove ranking.is_free(other, windows[..rank], text.size, limit)
-    prove sweep.holds_off(windows[rank], other, sweep.terms_in(hits, term_count, other))
   }
 
   claim every other: Span {
@@ -63,7 +62,5 @@ proof fn ranks_carry_over<Term: Key + Copy>(
         and is_left(text, other, limit, passages, is_boundary) {
       terms_covered(matches, other) == 0
     }
-  } by {
-    prove ranking.is_free(other, windows, text.size, limit)
   }
 }

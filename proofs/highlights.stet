@@ -155,8 +155,4 @@ proof fn context_adds_no_term<Term: Key + Copy>(matches: [Match<Term>], passage:
   require passage.span.covers(passage.core), is_no_worse(matches, passage.core, passage.span)
   require are_terms_in(passage.terms, matches, passage.span)
   claim are_terms_in(passage.terms, matches, passage.core)
-
-  prove every term in distinct_terms(matches) {
-    if has_match(matches, term, passage.span) { has_match(matches, term, passage.core) }
-  }
 }

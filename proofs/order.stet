@@ -56,6 +56,7 @@ internal proof fn results_agree<Term: Key + Copy>(
   claim first == second
 
   prove every window: Span { terms_covered(a, window) == terms_covered(b, window) } by {
+    // Neither covers more than the other.
     covers_as_many(a, b, window)
     covers_as_many(b, a, window)
   }
@@ -110,9 +111,6 @@ proof fn cores_agree<Term: Key + Copy>(
     last = done - 1
     cores_agree(text, a, b, limit, count, first, second, last, is_boundary)
     prove is_left(text, second[last].core, limit, first[..last], is_boundary)
-    prove is_left(text, first[last].core, limit, second[..last], is_boundary)
-    prove is_no_worse(a, first[last].core, second[last].core)
-    prove is_no_worse(b, second[last].core, first[last].core)
   }
 }
 
@@ -125,9 +123,6 @@ proof fn terms_agree<Term: Key + Copy>(
 ) {
   require are_same_matches(a, b), are_terms_in(first, a, window), are_terms_in(second, b, window)
   claim first == second
-
-  prove every term in first { second.has(term) }
-  prove every term in second { first.has(term) }
 }
 
 proof fn highlights_agree<Term: Key + Copy>(
@@ -156,15 +151,6 @@ proof fn highlights_agree<Term: Key + Copy>(
 
   spans = first.highlights.map(highlight => highlight.span)
   others = second.highlights.map(highlight => highlight.span)
-  prove every each in spans { each.start < each.end }
-  prove every each in others { each.start < each.end }
-  prove every highlight in first.highlights {
-    any other in second.highlights { other.span == highlight.span }
-  }
-
-  prove every highlight in second.highlights {
-    any other in first.highlights { other.span == highlight.span }
-  }
 
   same_members_sorted(spans, others, (x, y) => x.start < y.start)
   prove every i in 0..spans.size { first.highlights[i] == second.highlights[i] } by {

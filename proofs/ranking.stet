@@ -80,17 +80,6 @@ proof fn sweeping_a_part(
   }
 }
 
-proof fn nothing_is_left(
-  taken: [Window],
-  hits: [Hit],
-  term_count: Int,
-  text_size: Int,
-  limit: Int,
-) {
-  require hold_the_rest([], taken, hits, term_count, text_size, limit)
-  claim is_best_left(none, taken, hits, term_count, text_size, limit)
-}
-
 // The best of the gaps' windows is the best that's left anywhere.
 proof fn best_gap_wins(
   best: Gap,
