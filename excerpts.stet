@@ -67,6 +67,13 @@ pub fn pick<Term: Key + Copy>(
     }
   }
 
+  claim if succeeds {
+    every passage in result {
+      passage.core.start - passage.span.start <= context
+        and passage.span.end - passage.core.end <= context
+    }
+  }
+
   claim if succeeds and context == 0 {
     every passage in result { passage.span == passage.core }
   }
