@@ -18,5 +18,5 @@
 - If several matches are bad, the failure names the one with the lowest offsets.
 - Passages may touch, and highlights that only touch stay separate.
 - A match that a passage's edge cuts through isn't highlighted or counted there.
-- Context drops the spaces at its outer ends, and leading punctuation that closed a word which was cut off, if the boundary test allows a cut there.
+- Context drops the spaces at its outer ends, and leading punctuation that closed a word which was cut off, if the boundary test allows a cut there. That punctuation is any run of `.,;:!?)]` that a space follows, except at the very start of the text.
 - The default boundary test treats a run of flag emoji as one word.

@@ -83,7 +83,7 @@ fn start_between(text: Str, low: Size, high: Size, is_boundary: fn(Str, Size) ->
 
   var at = low
   while at < high and not is_edge(text, at, is_boundary) { at += 1 }
-  tidy = high - without_leftovers(text[at..high]).size
+  tidy = high - without_leftovers(text[at..high], is_cut: at > 0).size
   if is_edge(text, tidy, is_boundary) { tidy } else { at }
 }
 
@@ -102,8 +102,8 @@ fn end_between(text: Str, low: Size, high: Size, is_boundary: fn(Str, Size) -> B
 
 // Drops leading spaces, and the punctuation that closed a word which was cut off. The point in ".5"
 // has no space after it, so it stays.
-fn without_leftovers(text: Str) -> Str {
-  after_marks = text.trim_start_chars(closing_marks)
+fn without_leftovers(text: Str, is_cut: Bool) -> Str {
+  after_marks = if is_cut { text.trim_start_chars(closing_marks) } else { text }
   (spaces, rest) = unicode.split_prefix_where(after_marks, char => char.is_space())
   if spaces.is_empty() { text } else { rest }
 }

@@ -127,6 +127,11 @@ test "context drops each mark that can close a word, and no other" {
   }
 }
 
+test "marks that open the text closed no word, so they stay" {
+  expect with_context("... and we pay", "pay", 99, 99) == ["... and we [pay]"]
+  expect with_context(":) pay", "pay", 99, 99) == [":) [pay]"]
+}
+
 test "context drops any kind of space at its ends, unless the caller's test forbids that cut" {
   space = each(" ", "\t", "\r\n", "\u{3000}")
   expect with_context("{space}we pay now{space}", "pay", 99, 99) == ["we [pay] now"]
