@@ -52,17 +52,36 @@ It returns the passages, best first. Each has the `span` to show, the `core` tha
 - **Matches that overlap share one highlight,** which has all their terms. A match in the context is highlighted too.
 - **By default, a word** is a run of letters, digits and underscores, and "don't" and "1,000.50" are each one word. Accents and emoji are never split. In scripts without spaces, such as Chinese and Thai, each character counts as a word, so bring your own test if you have a dictionary.
 
-After two sorts, each passage costs at most one sweep over the matches, with a heap for those in the current window. In bench/main.stet, a million shuffled matches take about 0.2 s for one passage and 0.5 s for a thousand. At worst, as when all passages tie, each one adds about 10 ms.
+After two sorts, each passage costs at most one sweep over the matches, with a heap for those in the current window. In bench/main.stet, a million shuffled matches take about 0.2 s for one passage and 0.5 s for a thousand. When the best windows tie, as in repetitive text, each passage takes a whole sweep. There it adds about 10 ms if three terms take turns, 25 ms if eight come in no pattern, and 30 to 40 ms if a long window holds thousands. That's the slowest case that was found, and not a limit.
 
 ## What's proved
 
-These hold for every call of `pick` that returns or fails:
-- No word-aligned window within the limit covers more distinct terms than the first passage's core. None that covers as many is shorter, or is as short and starts earlier. There's a passage whenever `count` isn't 0 and some such window covers a term.
-- With or without context, no passage is longer than the limit, starts or ends inside a word, or overlaps another.
-- It fails exactly when a match isn't a range of the text.
+Of every call of `pick`:
+- **The first passage is the best.** No word-aligned window within the limit covers more distinct terms than its core. None that covers as many is shorter, or is as short and starts earlier.
+- **So is each later one,** among the windows that overlap no earlier passage's core. Every passage covers a term, and there are `count` of them unless no such window that covers a term is left.
+- **With or without context,** no passage is longer than the limit, starts or ends inside a word or a character, or overlaps another. Neither side gains more than `context`.
+- **A passage's `terms`** are exactly those with a match inside its core, and its context never covers another.
+- **Every match inside a passage is in a highlight, and nothing else is.** A highlight is a whole word with a match in it, or several words that matches reach across. Its `terms` are exactly those that matched there. Highlights are inside their passage, in order, and never overlap.
+- **`pieces()`** makes up the whole passage, with no byte left out or repeated, and has just its highlights, in order.
+- **The order of the matches doesn't matter,** and nor do repeats. The passages compare equal by `==`, or the same match is refused.
+- **It fails exactly when a match isn't a range of the text,** and names the one with the lowest offsets.
+- **It always ends, and never panics,** if the same is true of your boundary test. That test is only asked about offsets between two characters.
 
-The proofs are checked for Int terms, with the default boundary test and with one that may put boundaries anywhere. The default test is also proved never to panic.
+The default boundary test always ends and never panics. With that test, cutting a passage or its pieces out of the text with `of` never panics either.
+
+### Where the proofs stop
+
+- A word is whatever the boundary test says it is. Where the default test puts boundaries is only tested.
+- The proofs are checked for Int terms, with the default test and with one that may put boundaries anywhere. All but those about order and pieces are also checked for Text terms, with the default test. proved.stet makes those calls. To have a rule proved for your own types, claim it of your function that calls `pick`.
+- They assume the claims of std and unicode, and that memory doesn't run out.
+- A `Passage` or a `Span` that you build yourself isn't covered. `of` checks as it runs that a span fits the text that you give it. Some of the package's other indexes and ranges keep their run-time checks too, though the proofs show that `pick` never fails them.
 
 ## What's only tested
 
-A model that tries every word-aligned window checks the choice of the later passages, each passage's `terms`, and the highlights. The same cases check `pieces()`, and that the order of the matches doesn't matter. Examples check how much context is added, and where the default test puts boundaries. test/large.sh checks that a million matches finish in time. That `pick` never panics is only tested, and its remaining indexes and ranges are checked as it runs.
+- **The default word rules.** Examples cover each rule and each script without spaces, and every pair of ASCII characters is tried.
+- **How much context is added.** The proofs would allow none at all. Drawn cases check that it takes all the room that it may and that each side gets its half, and examples check which spaces and marks it drops.
+- **The order in which a loop meets `terms`,** which `==` ignores. Drawn cases check that shuffling the matches only reorders terms that matched exactly the same bytes.
+- **That no piece is empty.**
+- **Cost.** test/large.sh checks that the benchmark finishes within a minute, which would catch quadratic work but not a small slowdown.
+
+Apart from the proofs, tests/model.tests compares `pick` with a model that tries every word-aligned window, with the default boundary test and with drawn ones.
