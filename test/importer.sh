@@ -11,6 +11,14 @@ stet add "$package" local/excerpts
 cat > src/main.stet <<'END'
 import local/excerpts { Match }
 
+// The proof can assume nothing of this test, which keeps state, uses a port and answers anything.
+fn with_any_test(text: Str, matches: [Match<Str>], limit: Size, count: Size, context: Size) {
+  var asked = Set<Size>()
+  _ = excerpts.pick(text, matches, limit, count, context, (_, at) => {
+    asked.add(at) == (Random.below(2) == 0)
+  })
+}
+
 fn main() {
   text = Env.get("TEXT") else "Please pay the invoices."
   matches = [Match { term: "invoice", start: 15, end: 22 }]
@@ -20,6 +28,7 @@ fn main() {
   })
 
   Console.print("{passages == excerpts.pick(text, matches, 40)}")
+  _ = with_any_test(text, matches, Random.below(99), Random.below(99), Random.below(99))
 }
 END
 stet prove --thorough
