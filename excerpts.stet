@@ -232,6 +232,7 @@ fn widened_hits<Term: Key + Copy>(
   proved require every each in matches { 0 <= each.start <= each.end <= text.size }
   claim sweep.is_sorted_by_end(result.0) and every hit in result.0 { hit.term < result.1.size }
   claim every hit in result.0 { hit.span.start < hit.span.end <= text.size }
+  claim every hit in result.0 { widening.is_whole_characters(text, hit.span) }
   claim every hit in result.0 { is_whole_words(text, hit.span, is_boundary) }
   claim are_widened(text, matches, result.0, result.1, is_boundary)
   claim every window: Span {

@@ -20,6 +20,7 @@ pub fn widen(text: Str, edit hits: [Hit], is_boundary: fn(Str, Size) -> Bool) {
   proved require every hit in hits { hit.span.start < hit.span.end <= text.size }
   claim is_sorted_by_end(hits)
   claim every hit in hits { hit.span.start < hit.span.end <= text.size }
+  claim every hit in hits { is_whole_characters(text, hit.span) }
   claim every hit in hits {
     any given in old hits { hit.term == given.term }
   }
@@ -41,6 +42,7 @@ pub fn widen(text: Str, edit hits: [Hit], is_boundary: fn(Str, Size) -> Bool) {
 fn widen_starts(text: Str, edit hits: [Hit], is_boundary: fn(Str, Size) -> Bool) {
   proved require is_sorted_by_start(hits)
   claim hits.size == old hits.size
+  claim every hit in hits { text.is_boundary(hit.span.start) }
   claim every i, given in old hits {
     hits[i].term == given.term
       and hits[i].span.end == given.span.end
@@ -74,6 +76,7 @@ fn widen_starts(text: Str, edit hits: [Hit], is_boundary: fn(Str, Size) -> Bool)
 fn widen_ends(text: Str, edit hits: [Hit], is_boundary: fn(Str, Size) -> Bool) {
   proved require is_sorted_by_end(hits), every hit in hits { hit.span.end <= text.size }
   claim hits.size == old hits.size and is_sorted_by_end(hits)
+  claim every hit in hits { text.is_boundary(hit.span.end) }
   claim every i, given in old hits {
     hits[i].term == given.term
       and hits[i].span.start == given.span.start
@@ -121,6 +124,12 @@ pub spec fn is_aligned(text: Str, at: Size, is_boundary: fn(Str, Size) -> Bool) 
 
 pub spec fn is_whole_words(text: Str, span: Span, is_boundary: fn(Str, Size) -> Bool) -> Bool {
   is_aligned(text, span.start, is_boundary) and is_aligned(text, span.end, is_boundary)
+}
+
+// This follows from `is_whole_words`, but a claim that calls the caller's test doesn't cover one
+// that keeps state or uses a port. So whatever a `proved require` needs is also claimed without it.
+pub spec fn is_whole_characters(text: Str, span: Span) -> Bool {
+  text.is_boundary(span.start) and text.is_boundary(span.end)
 }
 
 pub spec fn widens_to(text: Str, given: Hit, hit: Hit, is_boundary: fn(Str, Size) -> Bool) -> Bool {
