@@ -43,6 +43,23 @@ test "a match is widened to its word before it's measured" {
   expect shown(text, pick(text, search(text, "pai"), 6, count: 9)) == ["paid", "unpaid"]
 }
 
+test "a word or a number isn't cut at a mark that its language spells it with" {
+  (word, part) = each(
+    ("il·legal", "legal"),
+    ("ג\u{5f3}ינס", "ינס"),
+    ("בע\u{5f4}מ", "בע"),
+    ("בע\"מ", "בע"),
+    ("ինչո՞ւ", "ինչ"),
+    ("١\u{66c}٠٠٠", "٠٠٠"),
+    ("１，５００．２５", "５００"),
+    ("1\u{202f}500", "500"),
+    ("ᠮᠣᠩᠭᠣᠯ\u{202f}ᠤᠨ", "ᠤᠨ"),
+  )
+
+  text = "a {word} b"
+  expect shown(text, pick(text, search(text, part), 80)) == [word]
+}
+
 test "a match that's too long is left out, and doesn't spoil the others" {
   text = "unpaid or paid"
   expect shown(text, pick(text, search(text, "pai"), 5, count: 9)) == ["paid"]
