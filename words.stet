@@ -40,15 +40,32 @@ table is_same_word(previous: Role, next: Role) -> Bool {
 
 // Whether the character at start..end joins its neighbors, as in "don't", "3.14" and "1,000".
 fn is_link(text: Str, char: Char, start: Size, end: Size) -> Bool {
-  joined: Role = match char {
-    '\'' | '’' => :letter
-    '.' | ',' => :digit
-    else => return false
-  }
-
-  (previous, _) = base_before(text, start) else return false
   (next, _) = text.bytes.decode_char(end) else return false
-  role(previous) == joined and role(next) == joined
+  can_link(char, next)
+    and base_before(text, start) is some((previous, _))
+    and can_link(char, previous)
+}
+
+// Whether this mark is part of a word when it has such a neighbor on each side.
+fn can_link(mark: Char, neighbor: Char) -> Bool {
+  match mark {
+    '\'' | '‘' | '’' | '＇' => role(neighbor) == :letter
+    '.' | ',' | '\u{2024}' | '﹒' | '．' | '\u{66c}' => role(neighbor) == :digit
+
+    // These are raised dots, as in the Catalan "il·legal".
+    '\u{b7}' | '\u{387}' | '\u{2027}' => role(neighbor) == :letter
+
+    // Hebrew has a mark for abbreviations, which is usually typed as a quote.
+    '\u{5f4}' => role(neighbor) == :letter
+    '"' => role(neighbor) == :letter and unicode.script(neighbor) == :hebrew
+
+    // Between narrow digits, a wide comma separates two numbers.
+    '，' | '﹐' => neighbor is '０'..='９'
+
+    // A narrow space groups digits in French, and comes before a suffix in Mongolian.
+    '\u{202f}' => role(neighbor) == :digit or unicode.script(neighbor) == :mongolian
+    else => false
+  }
 }
 
 // Returns the last character before `at` that isn't attached to another, and where it starts.
@@ -70,6 +87,9 @@ fn role(char: Char) -> Role {
     '0'..='9' => :digit
     '_' => :letter
     '\u{0}'..='\u{7f}' => :other
+    '\u{55a}'..='\u{55c}' | '\u{55e}' => :letter  // Armenian writes these marks inside a word.
+    '\u{5f3}' => :letter  // Hebrew does the same with this one.
+    '\u{66b}' => :digit  // This is the Arabic decimal point.
     '\u{200b}' => :other  // Unlike other invisible characters, a zero-width space ends a word.
     '\u{1f1e6}'..='\u{1f1ff}' => :flag_half
     '\u{1f3fb}'..='\u{1f3ff}' => :attached  // These are the skin tones of emoji.
@@ -77,6 +97,8 @@ fn role(char: Char) -> Role {
     else => match unicode.category(char) {
       :nonspacing_mark | :spacing_mark | :enclosing_mark | :format => :attached
       :decimal_number => :digit
+      :connector_punctuation => :letter
+      :letter_number if not is_unspaced(char) => :letter
       else => if unicode.is_letter(char) and not is_unspaced(char) { :letter } else { :other }
     }
   }

@@ -49,6 +49,12 @@ test "a link only joins its own kind, and only with one on each side" {
   expect divided("'a .1 a'") == "'|a| |.|1| |a|'"
 }
 
+test "a quote, a wide comma or a narrow space only links where a language spells with it" {
+  expect divided("a\"b \"אב\"") == "a|\"|b| |\"|אב|\""
+  expect divided("1，2 １，２") == "1|，|2| |１，２"
+  expect divided("9\u{202f}AM a\u{202f}b") == "9|\u{202f}|AM| |a|\u{202f}|b"
+}
+
 test "a mark of any kind belongs to its letter, and the word goes on after it" {
   mark = each("\u{301}", "\u{93e}", "\u{20dd}", "\u{2060}", "\u{ff9e}", "\u{ff9f}", "🏻", "🏿")
   expect divided("a{mark}b {mark}c") == "a{mark}b| {mark}|c"
