@@ -60,6 +60,18 @@ test "a word or a number isn't cut at a mark that its language spells it with" {
   expect shown(text, pick(text, search(text, part), 80)) == [word]
 }
 
+test "a match in text without spaces isn't widened to its neighbors, and so lost" {
+  (text, query) = each(
+    ("新しいiPhoneアプリケーションを買った", "iPhone"),
+    ("Windows10アップデート", "アップデート"),
+    ("ꆈꌠꁱꂷꀉꂿꄯꒉꌋꆀꑌꐥꌠꃅꄷ", "ꄯ"),
+    ("ꦲꦤꦕꦫꦏꦢꦠꦱꦮꦭ", "ꦏ"),
+    ("ᨠᨡᨢᨣᨤᨥᨦᨧᨨᨩ", "ᨣ"),
+  )
+
+  expect shown(text, pick(text, search(text, query), 20)) == [query]
+}
+
 test "a match that's too long is left out, and doesn't spoil the others" {
   text = "unpaid or paid"
   expect shown(text, pick(text, search(text, "pai"), 5, count: 9)) == ["paid"]
