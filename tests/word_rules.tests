@@ -28,6 +28,7 @@ test "no other character splits a word or a number that Unicode keeps whole" {
   (neighbor, separators) = each(
     ("a", "{between_words}"),
     ("א", "{between_words}"),
+    ("カ", "゠\u{202f}"),
     ("1", "{between_numbers}，﹐"),
     ("１", "{between_numbers}"),
   )
@@ -43,4 +44,46 @@ test "no other character splits a word or a number that Unicode keeps whole" {
   })
 
   expect splitters == []
+}
+
+// The scripts with a letter that `is_wrong` picks out.
+fn scripts_where(is_wrong: fn(Char) -> Bool) -> List<unicode.Script> {
+  letters = assigned_chars().filter(char => unicode.is_letter(char) and is_wrong(char))
+  Set.of(letters.map(char => unicode.script(char))).keys()
+}
+
+test "no letter joins a neighbor that Unicode parts it from" {
+  neighbor = each("a", "1", "カ", "itself")
+  joined = scripts_where(char => {
+    text = if neighbor == "itself" { "{char}{char}" } else { "{neighbor}{char}" }
+    is_one_word(text) and not is_one_unicode_word(text) and unicode.grapheme_count(text) > 1
+  })
+
+  expect joined == []
+}
+
+// Unicode lets a line end between any two letters of a script without spaces. It allows that in
+// these too, whose words are kept whole, since spaces or a change of script often do mark them.
+const kept_whole: List<unicode.Script> = [
+  :common,
+  :latin,
+  :hangul,
+  :katakana,
+  :bopomofo,
+  :cham,
+  :brahmi,
+  :grantha,
+  :tulu_tigalari,
+  :dives_akuru,
+  :makasar,
+  :gurung_khema,
+]
+
+test "in every other script where a line can end anywhere, so can a word" {
+  joined = scripts_where(char => {
+    text = "{char}{char}"
+    is_one_word(text) and breaks.line_segments(text).count() > 1
+  })
+
+  expect joined.filter(script => not kept_whole.has(script)) == []
 }
