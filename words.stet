@@ -2,8 +2,8 @@
 import unicode
 
 // What a character does in a word. An `attached` one, such as an accent, belongs to the character
-// before it.
-type Role = letter | digit | attached | flag_half | other
+// before it. A `connector` is an underscore.
+type Role = letter | digit | katakana | connector | attached | flag_half | other
 
 // Returns whether a passage may start or end at byte `at`.
 pub fn is_boundary(text: Str, at: Int) -> Bool {
@@ -31,11 +31,13 @@ pub fn is_boundary(text: Str, at: Int) -> Bool {
 
 fn starts_grapheme(text: Str, at: Int) -> Bool { unicode.grapheme_start(text, at) == at }
 
-// A run of flags counts as one word, because only counting from its start could tell them apart.
+// Japanese has no spaces, so a word in Katakana ends where the Katakana does. A run of flags counts
+// as one word, because only counting from its start could tell them apart.
 table is_same_word(previous: Role, next: Role) -> Bool {
-  :letter or :digit | :letter or :digit => true
-  :flag_half        | :flag_half        => true
-  _                 | _                 => false
+  :letter or :digit or :connector | :letter or :digit or :connector => true
+  :katakana or :connector         | :katakana or :connector         => true
+  :flag_half                      | :flag_half                      => true
+  _                               | _                               => false
 }
 
 // Whether the character at start..end joins its neighbors, as in "don't", "3.14" and "1,000".
@@ -49,7 +51,7 @@ fn is_link(text: Str, char: Char, start: Size, end: Size) -> Bool {
 // Whether this mark is part of a word when it has such a neighbor on each side.
 fn can_link(mark: Char, neighbor: Char) -> Bool {
   match mark {
-    '\'' | '‘' | '’' | '＇' => role(neighbor) == :letter
+    '\'' | '‘' | '’' | '＇' => role(neighbor) is :letter | :connector
     '.' | ',' | '\u{2024}' | '﹒' | '．' | '\u{66c}' => role(neighbor) == :digit
 
     // These are raised dots, as in the Catalan "il·legal".
@@ -85,7 +87,7 @@ fn role(char: Char) -> Role {
   match char {
     'a'..='z' | 'A'..='Z' => :letter
     '0'..='9' => :digit
-    '_' => :letter
+    '_' => :connector
     '\u{0}'..='\u{7f}' => :other
     '\u{55a}'..='\u{55c}' | '\u{55e}' => :letter  // Armenian writes these marks inside a word.
     '\u{5f3}' => :letter  // Hebrew does the same with this one.
@@ -93,19 +95,29 @@ fn role(char: Char) -> Role {
     '\u{200b}' => :other  // Unlike other invisible characters, a zero-width space ends a word.
     '\u{1f1e6}'..='\u{1f1ff}' => :flag_half
     '\u{1f3fb}'..='\u{1f3ff}' => :attached  // These are the skin tones of emoji.
-    '\u{ff9e}' | '\u{ff9f}' => :attached    // Unicode files these two Japanese marks as letters.
+    '\u{ff9e}' | '\u{ff9f}' => :attached  // Unicode files these two Japanese marks as letters.
+    '\u{30fc}' | '\u{ff70}' | '\u{3031}'..='\u{3035}' => :katakana  // Long vowels and repeats.
+    '〆' => :other  // This is written like Han, but Unicode gives it no script.
     else => match unicode.category(char) {
       :nonspacing_mark | :spacing_mark | :enclosing_mark | :format => :attached
       :decimal_number => :digit
-      :connector_punctuation => :letter
-      :letter_number if not is_unspaced(char) => :letter
-      else => if unicode.is_letter(char) and not is_unspaced(char) { :letter } else { :other }
+      :connector_punctuation => :connector
+      :letter_number => role_of_letter(unicode.script(char))
+      else => if unicode.is_letter(char) { role_of_letter(unicode.script(char)) } else { :other }
     }
   }
 }
 
-// These scripts put no spaces between words, and finding the words would take a dictionary. Each
-// character stands alone, or else a match would be widened to its whole sentence.
-fn is_unspaced(char: Char) -> Bool {
-  unicode.script(char) is :han | :hiragana | :thai | :lao | :khmer | :myanmar
+fn role_of_letter(script: unicode.Script) -> Role {
+  match script {
+    :katakana => :katakana
+
+    // These scripts put no spaces between words, and finding the words would take a dictionary.
+    // Each character stands alone, or else a match would be widened to its whole sentence.
+    :han | :hiragana | :yi | :tangut | :nushu | :khitan_small_script => :other
+    :thai | :lao | :khmer | :myanmar => :other
+    :tai_le | :new_tai_lue | :tai_tham | :tai_viet | :ahom => :other
+    :javanese | :balinese | :batak | :kawi => :other
+    else => :letter
+  }
 }

@@ -18,6 +18,7 @@ test "spaces and punctuation separate words" {
 
 test "an apostrophe joins letters, and a point or a comma joins digits" {
   expect divided("don't l’été 'no'") == "don't| |l’été| |'|no|'"
+  expect divided("__init__'s") == "__init__'s"
   expect divided("$1,000.50, 2. a.b") == "$|1,000.50|,| |2|.| |a|.|b"
 }
 

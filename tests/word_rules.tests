@@ -20,7 +20,7 @@ fn is_one_word(text: Str) -> Bool {
 fn is_one_unicode_word(text: Str) -> Bool { breaks.split_word_bounds(text).count() == 1 }
 
 // Unicode keeps a word whole across these. They often stand between two words or numbers, so here
-// they end one, as any symbol or Chinese character does.
+// they end one, as does any symbol, or any letter of a script without spaces.
 const between_words: Str = ".․﹒．:︓﹕：՟֊\u{202f}"
 const between_numbers: Str = "'‘’＇;\u{37e}﹔；։֊\u{60c}\u{60d}\u{7f8}"
 
@@ -40,7 +40,8 @@ test "no other character splits a word or a number that Unicode keeps whole" {
       and not separators.contains("{char}")
       and unicode.category(char) is not :math_symbol | :modifier_symbol | :other_symbol
         | :other_number
-      and unicode.script(char) != :han
+      and unicode.script(char) is not :han | :tangut | :nushu | :yi | :javanese | :balinese | :batak
+        | :kawi
   })
 
   expect splitters == []
@@ -82,7 +83,9 @@ const kept_whole: List<unicode.Script> = [
 test "in every other script where a line can end anywhere, so can a word" {
   joined = scripts_where(char => {
     text = "{char}{char}"
-    is_one_word(text) and breaks.line_segments(text).count() > 1
+    is_one_word(text)
+      and breaks.line_segments(text).count() > 1
+      and unicode.grapheme_count(text) > 1
   })
 
   expect joined.filter(script => not kept_whole.has(script)) == []
