@@ -156,6 +156,11 @@ test "context drops each mark that can close a word, and no other" {
   }
 }
 
+test "closing marks are dropped even if a space comes before them" {
+  expect with_context("Pourquoi ? On paie", "paie", 99, 9) == ["On [paie]"]
+  expect with_context("Something . . . we pay", "pay", 99, 12) == ["we [pay]"]
+}
+
 test "marks that open the text closed no word, so they stay" {
   expect with_context("... and we pay", "pay", 99, 99) == ["... and we [pay]"]
   expect with_context(":) pay", "pay", 99, 99) == [":) [pay]"]
