@@ -137,6 +137,37 @@ test "context stops only where one more word wouldn't fit, and each side gets it
   }
 }
 
+// Any cut is allowed in this text, so nothing excuses a leftover.
+test "context has no spaces at its ends, and opens with no marks whose word is cut off" (
+  seed: u32,
+) {
+  var rng = random.new(seed)
+  for _ in 0..40 {
+    (before, after) = (draw_punctuated(edit rng), draw_punctuated(edit rng))
+    text = "{before}#{after}"
+    matches = [Match { term: 0, start: before.size, end: before.size + 1 }]
+    context = rng.below(12)
+    span = pick(text, matches, text.size, context: context)[0].span
+    shown = span.of(text)
+    expect shown == shown.trim()
+    if context < before.size {
+      expect not shown.cut(' ').0.bytes.all(byte => ".?)".has(byte))
+    }
+
+    // Nothing else is dropped, not even a mark that's attached to the front of a word.
+    for at in max(0, before.size - context)..span.start {
+      is_leftover = text[at..].cut(' ').0.bytes.all(byte => ".?)".has(byte))
+      expect is_leftover or not excerpts.is_word_boundary(text, at)
+    }
+  }
+}
+
+fn draw_punctuated(edit rng: random.Rng) -> Text {
+  var text = ""
+  for _ in 0..rng.below(12) { text.push("aa(.?)    "[rng.below(10)]) }
+  text
+}
+
 // A highlight is a run of words that matches touch. It's only cut where no match reaches across.
 fn Case.model_highlights(self, window: Span) -> List<Span> {
   inside = @matches_in(window)
