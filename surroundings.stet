@@ -103,9 +103,10 @@ fn end_between(text: Str, low: Size, high: Size, is_boundary: fn(Str, Size) -> B
 // Drops leading spaces, and the punctuation that closed a word which was cut off. The point in ".5"
 // has no space after it, so it stays.
 fn without_leftovers(text: Str, is_cut: Bool) -> Str {
-  after_marks = if is_cut { text.trim_start_chars(closing_marks) } else { text }
-  (spaces, rest) = unicode.split_prefix_where(after_marks, char => char.is_space())
-  if spaces.is_empty() { text } else { rest }
+  (leading, _) =
+    unicode.split_prefix_where(text, char => char.is_space() or (is_cut and is_closing_mark(char)))
+  (leftovers, _) = unicode.split_suffix_where(leading, char => is_closing_mark(char))
+  text[leftovers.size..]
 }
 
-const closing_marks = ascii_set(".,;:!?)]")
+fn is_closing_mark(char: Char) -> Bool { char is '.' | ',' | ';' | ':' | '!' | '?' | ')' | ']' }
