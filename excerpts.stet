@@ -175,6 +175,10 @@ pub fn pick<Term: Key + Copy>(
 // Cuts the passage into its highlights and the plain text around them, in order, for markup.
 pub fn Passage.pieces<Term: Key + Copy>(self) -> List<Piece<Term>> {
   claim identical(highlights_among(result), @highlights)
+  claim every piece in result {
+    if piece is :plain(plain) { plain.start < plain.end }
+  }
+
   claim every piece in result { is_cut_at(span_of(piece).start, self) }
   claim every piece in result { is_cut_at(span_of(piece).end, self) }
   claim if are_in_order(@highlights) and every each in @highlights { @span.covers(each.span) } {
