@@ -89,6 +89,12 @@ fn role(char: Char) -> Role {
     '0'..='9' => :digit
     '_' => :connector
     '\u{0}'..='\u{7f}' => :other
+    else => role_outside_ascii(char)
+  }
+}
+
+fn role_outside_ascii(char: Char) -> Role {
+  match char {
     '\u{55a}'..='\u{55c}' | '\u{55e}' => :letter  // Armenian writes these marks inside a word.
     '\u{5f3}' => :letter  // Hebrew does the same with this one.
     '\u{66b}' => :digit  // This is the Arabic decimal point.
