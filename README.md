@@ -40,7 +40,7 @@ demo/main.stet has a mail preview and a contract review. To see them, run `stet 
 | `limit` | The greatest length of a passage, including its context. |
 | `count` | The most passages to return. The default is 1. |
 | `context` | The most text to add on each side of a passage. The default is 0. To fill the limit, pass the limit. |
-| `is_boundary` | Your own test for word boundaries, as in `(text, at) => text[at] == ' ' or text[at - 1] == ' '`. It's only asked about offsets between two characters, and has to give the same answer each time. |
+| `is_boundary` | Your own test for word boundaries, as in `(text, at) => text[at] == ' ' or text[at - 1] == ' '`. It's only asked about offsets between two characters, and has to give the same answer each time. It may keep a cache. |
 
 It returns the passages, best first. Each has the `span` to show, the `core` that's left without its context, the `terms` that it covers, and its `highlights`. `pieces()` gives the highlights along with the plain text between them. Nothing is escaped for you.
 
@@ -50,9 +50,9 @@ It returns the passages, best first. Each has the `span` to show, the `core` tha
 - **A match that's longer than the limit,** once it's widened to whole words, is left out. If they all are, there are no passages.
 - **Context is added last,** so it never changes which passages are chosen. The two sides share the spare length, and the better of two passages gets the text between them.
 - **Matches that overlap share one highlight,** which has all their terms. A match in the context is highlighted too.
-- **By default, a word** is a run of letters, digits and underscores, and "don't" and "1,000.50" are each one word. Accents and emoji are never split. In scripts without spaces, such as Chinese and Thai, each character counts as a word, so bring your own test if you have a dictionary.
+- **By default, a word** is a run of letters, digits and underscores, and "don't" and "1,000.50" are each one word. So are words and numbers that other languages spell with such marks, as in "il·legal" and "１，５００". Accents and emoji are never split. In scripts without spaces, such as Chinese and Thai, each character counts as a word, so bring your own test if you have a dictionary. A run of Katakana is one word.
 
-After two sorts, each passage costs at most one sweep over the matches, with a heap for those in the current window. In bench/main.stet, a million shuffled matches take about 0.2 s for one passage and 0.5 s for a thousand. When the best windows tie, as in repetitive text, each passage takes a whole sweep. There it adds about 10 ms if three terms take turns, 25 ms if eight come in no pattern, and 30 to 40 ms if a long window holds thousands. That's the slowest case that was found, and not a limit.
+After two sorts, each passage costs at most one sweep over the matches, with a heap for those in the current window. In bench/main.stet, a million shuffled matches take about 0.2 s for one passage and 0.5 s for a thousand. When the best windows tie, as they do in repetitive text or a search for one word, each passage takes a whole sweep. There it adds about 10 ms if three terms take turns, 25 ms if eight come in no pattern, and 30 to 40 ms if a long window holds thousands. That's the slowest case that was found, and not a limit. So asking for every passage can take quadratic time: all 40,000 matches of one word take about 6 s. If you don't trust the text, keep `count` small.
 
 ## What's proved
 
@@ -62,7 +62,7 @@ Of every call of `pick`:
 - **With or without context,** no passage is longer than the limit, starts or ends inside a word or a character, or overlaps another. Neither side gains more than `context`.
 - **A passage's `terms`** are exactly those with a match inside its core, and its context never covers another.
 - **Every match inside a passage is in a highlight, and nothing else is.** A highlight is a whole word with a match in it, or several words that matches reach across. Its `terms` are exactly those that matched there. Highlights are inside their passage, in order, and never overlap.
-- **`pieces()`** makes up the whole passage, with no byte left out or repeated, and has just its highlights, in order.
+- **`pieces()`** makes up the whole passage, with no byte left out or repeated, and has just its highlights, in order. No piece is empty.
 - **The order of the matches doesn't matter,** and nor do repeats. The passages compare equal by `==`, or the same match is refused.
 - **It fails exactly when a match isn't a range of the text,** and names the one with the lowest offsets.
 - **It always ends, and never panics,** if the same is true of your boundary test. That test is only asked about offsets between two characters.
@@ -73,15 +73,16 @@ The default boundary test always ends and never panics. With that test, cutting 
 
 - A word is whatever the boundary test says it is. Where the default test puts boundaries is only tested.
 - The proofs are checked for Int terms, with the default test and with one that may put boundaries anywhere. All but those about order and pieces are also checked for Text terms, with the default test. proved.stet makes those calls. To have a rule proved for your own types, claim it of your function that calls `pick`.
+- They're about a boundary test that changes nothing and uses no port. With one that keeps a cache, say, the same code runs, but the rules above aren't proved.
 - They assume the claims of std and unicode, and that memory doesn't run out.
 - A `Passage` or a `Span` that you build yourself isn't covered. `of` checks as it runs that a span fits the text that you give it. Some of the package's other indexes and ranges keep their run-time checks too, though the proofs show that `pick` never fails them.
 
 ## What's only tested
 
-- **The default word rules.** Examples cover each rule and each script without spaces, and every pair of ASCII characters is tried.
-- **How much context is added.** The proofs would allow none at all. Drawn cases check that it takes all the room that it may and that each side gets its half, and examples check which spaces and marks it drops.
+- **The default word rules.** Examples cover each rule, and every pair of ASCII characters is tried. tests/word_rules.tests compares every character with Unicode's own rules, and lists where they differ.
+- **How much context is added.** The proofs would allow none at all. Drawn cases check that it takes all the room that it may and that each side gets its half, and which spaces and marks it drops.
 - **The order in which a loop meets `terms`,** which `==` ignores. Drawn cases check that shuffling the matches only reorders terms that matched exactly the same bytes.
-- **That no piece is empty.**
-- **Cost.** test/large.sh checks that the benchmark finishes within a minute, which would catch quadratic work but not a small slowdown.
+- **Cost.** test/large.sh checks that the benchmark finishes within a minute, which would catch quadratic work for one passage, but not a small slowdown.
+- **That a program which adds the package can be proved.** test/importer.sh proves one whose boundary tests keep state and use a port.
 
 Apart from the proofs, tests/model.tests compares `pick` with a model that tries every word-aligned window, with the default boundary test and with drawn ones.
