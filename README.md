@@ -79,7 +79,7 @@ The default boundary test always ends and never panics. With that test, cutting 
 
 ## What's only tested
 
-- **The default word rules.** Examples cover each rule, and every pair of ASCII characters is tried. tests/word_rules.tests compares every character with Unicode's own rules, and lists where they differ.
+- **The default word rules.** Examples cover each rule, and every pair of ASCII characters is tried. tests/word_rules.tests tries every character beside letters and digits, and lists the marks that join them and the scripts that don't.
 - **How much context is added.** The proofs would allow none at all. Drawn cases check that it takes all the room that it may and that each side gets its half, and which spaces and marks it drops.
 - **The order in which a loop meets `terms`,** which `==` ignores. Drawn cases check that shuffling the matches only reorders terms that matched exactly the same bytes.
 - **Cost.** test/large.sh checks that the benchmark finishes within a minute, which would catch quadratic work for one passage, but not a small slowdown.

@@ -1,7 +1,6 @@
-// Compares the default boundary test with Unicode's own rules, for every character.
+// Tries the default boundary test on every character.
 import excerpts { is_word_boundary }
 import unicode
-import extra/ucd/breaks
 
 fn assigned_chars() -> List<Char> {
   var chars = List<Char>()
@@ -17,76 +16,76 @@ fn is_one_word(text: Str) -> Bool {
   not unicode.char_indices(text).any(((at, _)) => at > 0 and is_word_boundary(text, at))
 }
 
-fn is_one_unicode_word(text: Str) -> Bool { breaks.split_word_bounds(text).count() == 1 }
+// Numerals such as Ⅷ count as letters.
+fn is_letter(char: Char) -> Bool {
+  unicode.is_letter(char) or unicode.category(char) == :letter_number
+}
 
-// Unicode keeps a word whole across these. They often stand between two words or numbers, so here
-// they end one, as does any symbol, or any letter of a script without spaces.
-const between_words: Str = ".․﹒．:︓﹕：՟֊\u{202f}"
-const between_numbers: Str = "'‘’＇;\u{37e}﹔；։֊\u{60c}\u{60d}\u{7f8}"
+// Whether it's an accent, a skin tone or an invisible mark, which belong to what's before them.
+fn is_attached(char: Char) -> Bool {
+  match unicode.category(char) {
+    :nonspacing_mark | :spacing_mark | :enclosing_mark => true
+    :format => char != '\u{200b}'
+    else => char is '🏻'..='🏿' | '\u{ff9e}' | '\u{ff9f}'
+  }
+}
 
-test "no other character splits a word or a number that Unicode keeps whole" {
-  (neighbor, separators) = each(
-    ("a", "{between_words}"),
-    ("א", "{between_words}"),
-    ("カ", "゠\u{202f}"),
-    ("1", "{between_numbers}，﹐"),
-    ("１", "{between_numbers}"),
+// Armenian, Hebrew and Arabic spell with the marks in the second list.
+const underscores: Str = "_‿⁀⁔︳︴﹍﹎﹏＿"
+const like_letters: Str = "\u{55a}\u{55b}\u{55c}\u{55e}\u{5f3}\u{66b}"
+const between_letters: Str = "'‘’＇\u{b7}\u{387}\u{2027}\u{5f4}"
+const between_digits: Str = ".,\u{2024}﹒．\u{66c}\u{202f}"
+
+test "just these marks, spaces and symbols join their neighbors" {
+  (neighbor, links) = each(
+    ("a", "{like_letters}{between_letters}"),
+    ("א", "{like_letters}{between_letters}\""),
+    ("1", "{like_letters}{between_digits}"),
+    ("１", "{like_letters}{between_digits}，﹐"),
+    ("カ", ""),
   )
 
-  splitters = assigned_chars().filter(char => {
+  joined = assigned_chars().filter(char => {
+    not (is_letter(char) or unicode.is_digit(char) or is_attached(char))
+      and is_one_word("{neighbor}{char}{neighbor}")
+  })
+
+  expect joined == "{underscores}{links}".char_list().sorted()
+}
+
+test "no accent or invisible mark splits a word, and only Katakana ends at a digit" {
+  neighbor = each("a", "א", "1", "１", "カ")
+  wrong = assigned_chars().filter(char => {
     text = "{neighbor}{char}{neighbor}"
-    is_one_unicode_word(text)
-      and not is_one_word(text)
-      and not separators.contains("{char}")
-      and unicode.category(char) is not :math_symbol | :modifier_symbol | :other_symbol
-        | :other_number
-      and unicode.script(char) is not :han | :tangut | :nushu | :yi | :javanese | :balinese | :batak
-        | :kawi
+    if unicode.is_digit(char) { return is_one_word(text) == (neighbor == "カ") }
+    is_attached(char) and not is_one_word(text)
   })
 
-  expect splitters == []
+  expect wrong == []
 }
 
-// The scripts with a letter that `is_wrong` picks out.
-fn scripts_where(is_wrong: fn(Char) -> Bool) -> List<unicode.Script> {
-  letters = assigned_chars().filter(char => unicode.is_letter(char) and is_wrong(char))
-  Set.of(letters.map(char => unicode.script(char))).keys()
+// There's a letter here from each script without spaces: Han, Hiragana, Yi, Tangut, Nushu, Khitan,
+// Thai, Lao, Khmer, Myanmar, Tai Le, New Tai Lue, Tai Tham, Tai Viet, Ahom, Javanese, Balinese,
+// Batak and Kawi.
+const without_spaces: Str = "東すꀀ𗀀𛅰𘬀กກកကᥐᦀᨠꪀ𑜀ꦄᬅᯀ𑼄"
+
+// Unicode gives no script to the long vowels and repeat marks of Katakana.
+fn is_katakana(char: Char) -> Bool {
+  unicode.script(char) == :katakana or char is 'ー' | 'ｰ' | '〱'..='〵'
 }
 
-test "no letter joins a neighbor that Unicode parts it from" {
-  neighbor = each("a", "1", "カ", "itself")
-  joined = scripts_where(char => {
-    text = if neighbor == "itself" { "{char}{char}" } else { "{neighbor}{char}" }
-    is_one_word(text) and not is_one_unicode_word(text) and unicode.grapheme_count(text) > 1
+test "a letter joins its neighbors, unless its script has no spaces or just one is Katakana" {
+  neighbor = each("a", "א", "1", "１", "カ", "itself")
+  scripts = without_spaces.char_list().map(char => unicode.script(char))
+  wrong = assigned_chars().filter(char => {
+    if not is_letter(char) or is_attached(char) { return false }
+    stands_alone = scripts.has(unicode.script(char)) or char == '〆'
+    is_alike = neighbor == "itself" or is_katakana(char) == (neighbor == "カ")
+    other = if neighbor == "itself" { "{char}" } else { "{neighbor}" }
+    ["{other}{char}", "{char}{other}"].any(pair => {
+      is_one_word(pair) != (unicode.grapheme_count(pair) == 1 or (is_alike and not stands_alone))
+    })
   })
 
-  expect joined == []
-}
-
-// Unicode lets a line end between any two letters of a script without spaces. It allows that in
-// these too, whose words are kept whole, since spaces or a change of script often do mark them.
-const kept_whole: List<unicode.Script> = [
-  :common,
-  :latin,
-  :hangul,
-  :katakana,
-  :bopomofo,
-  :cham,
-  :brahmi,
-  :grantha,
-  :tulu_tigalari,
-  :dives_akuru,
-  :makasar,
-  :gurung_khema,
-]
-
-test "in every other script where a line can end anywhere, so can a word" {
-  joined = scripts_where(char => {
-    text = "{char}{char}"
-    is_one_word(text)
-      and breaks.line_segments(text).count() > 1
-      and unicode.grapheme_count(text) > 1
-  })
-
-  expect joined.filter(script => not kept_whole.has(script)) == []
+  expect wrong == []
 }
