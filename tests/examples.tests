@@ -24,6 +24,18 @@ fn marked(text: Str, passage: Passage<Text>) -> Text {
   output
 }
 
+// Gives each range a term of its own, and returns each passage's start, end and marked text.
+fn preview(
+  text: Str,
+  ranges: [(Int, Int)],
+  limit: Size,
+  context: Size = 0,
+) -> List<(Size, Size, Text)> {
+  matches = ranges.map(((start, end)) => Match { term: "{start}", start, end })
+  pick(text, matches, limit, context: context)
+    .map(passage => (passage.span.start, passage.span.end, marked(text, passage)))
+}
+
 const mail: Str = "The invoice is late. Please pay the invoice by Friday, or a late fee applies."
 
 test "the first passage is the shortest of those with the most terms" {
@@ -70,6 +82,11 @@ test "a match in text without spaces isn't widened to its neighbors, and so lost
   )
 
   expect shown(text, pick(text, search(text, query), 20)) == [query]
+}
+
+test "a match in a long list isn't widened to the whole list, and so lost" {
+  text = "ids 1,2,3,4,5,6,7,8,9,10,11,12,13,14,15,16,17,18"
+  expect preview(text, [(25, 27)], 20) == [(25, 27, "[11]")]
 }
 
 test "a match that's too long is left out, and doesn't spoil the others" {
