@@ -3,7 +3,7 @@
 ## Open questions about the spec
 - **Must a loop over `terms` give one order, however the matches arrive?** The spec says that their order doesn't matter, and results do compare equal. But terms that matched exactly the same bytes are met in the order that they arrived, so a caller who colors a highlight by its first term can see it. The alternatives are to require terms that can be sorted, which rules out variants, or to offer only `has` and `size`, with no loop.
 - **Should asking for every passage be fast?** The spec allows a sweep for each, and when windows tie, as in a search for one word, each takes one. So the time can grow with the square of the matches. The alternative is to stop a sweep at the first window that ties with the last passage, which complicates the sweep and its proof.
-- **Should the default test keep "non-refundable", "-5", "12:30" and "1'000" whole?** It cuts at those marks, so a passage can open with "refundable". Joining them would make words longer, and a match in a word that's over the limit is left out. That already happens in a long list such as "1,2,3,…", which is one word.
+- **Should the default test keep "non-refundable", "-5", "12:30" and "1'000" whole?** It cuts at those marks, so a passage can open with "refundable". Joining them would make words longer, and a match in a word that's over the limit is left out.
 - **Is a passage still the shortest once it has context?** It can't be. So context is off unless the caller asks for it, and then rule 1 is about the passage's `core`.
 - **Should a later passage favor terms that haven't been shown yet?** The spec only ranks the first. Here every passage is ranked the same way, in the text that the earlier ones left.
 
@@ -15,6 +15,7 @@
 5. The order of my matches doesn't matter.
 6. Every match that a passage covers is highlighted, and nothing else is.
 7. Each passage costs about one sweep over the sorted matches.
+8. With the default words, the time grows only in step with the text, even for a megabyte of "1,1,1,…" with a match at each digit.
 
 ## Other rules that a user would notice
 - The `terms` of a passage or a highlight are a Set, because a caller's variant has no order to sort by.

@@ -50,7 +50,7 @@ It returns the passages, best first. Each has the `span` to show, the `core` tha
 - **A match that's longer than the limit,** once it's widened to whole words, is left out. If they all are, there are no passages.
 - **Context is added last,** so it never changes which passages are chosen. The two sides share the spare length, and the better of two passages gets the text between them.
 - **Matches that overlap share one highlight,** which has all their terms. A match in the context is highlighted too.
-- **By default, a word** is a run of letters, digits and underscores, and "don't" and "1,000.50" are each one word. So are words and numbers that other languages spell with such marks, as in "il·legal" and "１，５００". Accents and emoji are never split. In scripts without spaces, such as Chinese and Thai, each character counts as a word, so bring your own test if you have a dictionary. A run of Katakana is one word.
+- **By default, a word** is a run of letters, digits and underscores, and "don't" and "1,000.50" are each one word. So are words and numbers that other languages spell with such marks, as in "il·legal" and "１，５００". In a word of more than 40 characters, such as a list, each comma stands alone. Accents and emoji are never split. In scripts without spaces, such as Chinese and Thai, each character counts as a word, so bring your own test if you have a dictionary. A run of Katakana is one word.
 
 After two sorts, each passage costs at most one sweep over the matches, with a heap for those in the current window. In bench/main.stet, a million shuffled matches take about 0.2 s for one passage and 0.5 s for a thousand. When the best windows tie, as they do in repetitive text or a search for one word, each passage takes a whole sweep. There it adds about 10 ms if three terms take turns, 25 ms if eight come in no pattern, and 30 to 40 ms if a long window holds thousands. That's the slowest case that was found, and not a limit. So asking for every passage can take quadratic time: all 40,000 matches of one word take about 6 s. If you don't trust the text, keep `count` small.
 

@@ -5,28 +5,69 @@ import unicode
 // before it. A `connector` is an underscore.
 type Role = letter | digit | katakana | connector | attached | flag_half | other
 
+// How two characters are tied together. A `loose` tie gives way in a word that's too long.
+type Tie = apart | loose | firm
+
+// A word of more characters than this is likelier to be a list, in which a match would be lost.
+const longest_compound = 40
+
 // Returns whether a passage may start or end at byte `at`.
 pub fn is_boundary(text: Str, at: Int) -> Bool {
   claim never panics
   claim terminates
 
   if not text.is_boundary(at) { return false }
-  (next, next_size) = text.bytes.decode_char(at) else return true
-  if at == 0 { return true }
+
+  // A loose tie may still be inside a grapheme, as it is after a sign that prefixes a number.
+  match tie_at(text, at) {
+    :apart => true
+    :loose => is_in_long_word(text, at) and starts_grapheme(text, at)
+    :firm => false
+  }
+}
+
+fn tie_at(text: Str, at: Size) -> Tie {
+  require text.is_boundary(at)
+
+  (next, next_size) = text.bytes.decode_char(at) else return :apart
+  if at == 0 { return :apart }
 
   // Returning before the search backward keeps a long run of accents from taking quadratic time.
-  if role(next) == :attached { return false }
-  (previous, previous_at) =
-    base_before(text, at) else return starts_grapheme(text[..at + next_size], at)
-
-  if is_same_word(role(previous), role(next)) { return false }
-  if is_link(text, previous, previous_at, at) or is_link(text, next, at, at + next_size) {
-    return false
+  if role(next) == :attached { return :firm }
+  (previous, previous_at) = base_before(text, at) else {
+    return if starts_grapheme(text[..at + next_size], at) { :apart } else { :firm }
   }
+
+  if is_same_word(role(previous), role(next)) { return :firm }
+  if is_link(text, previous, previous_at, at) { return tie_of(previous) }
+  if is_link(text, next, at, at + next_size) { return tie_of(next) }
 
   // This keeps CR LF and joined emoji whole. It's given just the two neighbors, because it would
   // otherwise read back through a whole run of emoji.
-  starts_grapheme(text[previous_at..at + next_size], at - previous_at)
+  if starts_grapheme(text[previous_at..at + next_size], at - previous_at) { :apart } else { :firm }
+}
+
+fn tie_of(link: Char) -> Tie {
+  if link == ',' { :loose } else { :firm }
+}
+
+// Whether the word around `at` would be too long if all its ties held. It stops counting as soon as
+// it knows, or else a long list would take quadratic time.
+fn is_in_long_word(text: Str, at: Size) -> Bool {
+  require text.is_boundary(at)
+
+  var before = text[..at], after = text[at..], count = 0
+  while count <= longest_compound and before.next_back() is not none {
+    count += 1
+    if tie_at(text, before.size) == :apart { break }
+  }
+
+  while count <= longest_compound and after.next_char() is not none {
+    count += 1
+    if tie_at(text, text.size - after.size) == :apart { break }
+  }
+
+  count > longest_compound
 }
 
 fn starts_grapheme(text: Str, at: Int) -> Bool { unicode.grapheme_start(text, at) == at }

@@ -56,6 +56,12 @@ test "a quote, a wide comma or a narrow space only links where a language spells
   expect divided("9\u{202f}AM a\u{202f}b") == "9|\u{202f}|AM| |a|\u{202f}|b"
 }
 
+test "in a long word, the commas stand alone, and the other marks still join" {
+  twos = "2".repeat(40)
+  expect divided("1.5,{twos}") == "1.5|,|{twos}"
+  expect divided("1,1\u{600},{twos}") == "1|,|1\u{600},|{twos}"
+}
+
 test "a mark of any kind belongs to its letter, and the word goes on after it" {
   mark = each("\u{301}", "\u{93e}", "\u{20dd}", "\u{2060}", "\u{ff9e}", "\u{ff9f}", "🏻", "🏿")
   expect divided("a{mark}b {mark}c") == "a{mark}b| {mark}|c"

@@ -20,6 +20,16 @@ fn time_repeated(name: Str, piece: Str, count: Size) {
   time(name, piece.repeat(size), matches, 200, count)
 }
 
+// Times a megabyte of one repeated part and mark, with a match on each part.
+fn time_compound(name: Str, piece: Str) {
+  copies = size / piece.size
+  matches = List.filled_by(copies, i => {
+    Match { term: i % 3, start: i * piece.size, end: i * piece.size + 1 }
+  })
+
+  time(name, piece.repeat(copies), matches, 200, 1)
+}
+
 fn main() {
   var rng = random.new(1), text = "", matches = List<Match<Int>>()
   for _ in 0..size {
@@ -41,6 +51,7 @@ fn main() {
   time_repeated("flags", "🇫🇷", 10)
   time_repeated("emoji", "👍🏽", 10)
   time_repeated("ties", "a ", 100)
+  time_compound("list", "1,")
 
   // When windows tie, each passage costs a whole sweep. That's slower when the terms come in no
   // pattern, or when the window holds thousands of them.

@@ -18,6 +18,7 @@ accents: 0 passages
 flags: 0 passages
 emoji: 10 passages
 ties: 100 passages
+list: 1 passages
 ties of 8 terms: 100 passages
 ties of distinct terms: 50 passages
 END
