@@ -84,6 +84,32 @@ test "a match in text without spaces isn't widened to its neighbors, and so lost
   expect shown(text, pick(text, search(text, query), 20)) == [query]
 }
 
+const deposit: Str = "The non-refundable deposit is due."
+
+test "a match isn't shown without the rest of its hyphenated word" {
+  expect preview(deposit, [(8, 18), (19, 26)], each(22, 40))
+    == [(4, 26, "[non-refundable] [deposit]")]
+  expect preview(deposit, [(8, 18), (19, 26)], 21) == [(19, 26, "[deposit]")]
+}
+
+test "context takes all of a hyphenated word, a signed number or a time, or none of it" {
+  expect preview(deposit, [(19, 26)], 40, context: 14) == [(19, 34, "[deposit] is due.")]
+  expect preview(deposit, [(19, 26)], 40, context: 15)
+    == [(4, 34, "non-refundable [deposit] is due.")]
+
+  balance = "Balance: -$500 overdue"
+  expect preview(balance, [(15, 22)], 40, context: 5) == [(15, 22, "[overdue]")]
+  expect preview(balance, [(15, 22)], 40, context: 6) == [(9, 22, "-$500 [overdue]")]
+
+  expect preview("12:30 today", [(6, 11)], 40, context: 4) == [(6, 11, "[today]")]
+  expect preview("1'000 francs", [(6, 12)], 40, context: 4) == [(6, 12, "[francs]")]
+}
+
+test "a match in a web address isn't widened to all of it, and so lost" {
+  text = "see how-to-chase-an-overdue-invoice-and-keep-the-customer"
+  expect preview(text, [(28, 35)], 20) == [(28, 35, "[invoice]")]
+}
+
 test "a match in a long list isn't widened to the whole list, and so lost" {
   text = "ids 1,2,3,4,5,6,7,8,9,10,11,12,13,14,15,16,17,18"
   expect preview(text, [(25, 27)], 20) == [(25, 27, "[11]")]
