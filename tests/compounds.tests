@@ -4,16 +4,23 @@ import random
 import unicode
 
 // Some of these have marks of their own, and some have more bytes than characters.
-const numbers: List<Text> = ["7", "11", "2027", "1.5", "1\u{202f}500", "١\u{66c}٠٠٠", "５，５"]
+const numbers: List<Text> = ["7", "11", "1.5", "1'000", "1\u{202f}500", "١\u{66c}٠٠٠", "５，５"]
+const names: List<Text> = ["non", "a", "_", "e\u{301}", "l’été", "il·legal", "Q4's", "не"]
+const hyphens: List<Text> = ["-", "\u{2010}", "\u{2011}", "-\u{2060}"]
+const signs: List<Text> = ["-", "\u{2212}", "-$", "\u{2212}€"]
 
 fn draw_from(edit rng: random.Rng, choices: [Text]) -> Text { choices[rng.below(choices.size)] }
 
 // Returns the parts, with the mark that's between each two.
 fn draw_pieces(edit rng: random.Rng) -> List<Text> {
-  var pieces: List<Text> = [draw_from(edit rng, numbers)]
-  for _ in 0..rng.below(16) {
-    pieces.push(",")
-    pieces.push(draw_from(edit rng, numbers))
+  parts = List.filled_by(rng.between(1, 14), _ => draw_from(edit rng, numbers + names))
+  sign = if numbers.has(parts[0]) and rng.chance(0.5) { draw_from(edit rng, signs) } else { "" }
+  var pieces: List<Text> = [sign + parts[0]]
+  for i in 1..parts.size {
+    are_numbers = numbers.has(parts[i - 1]) and numbers.has(parts[i])
+    marks: List<Text> = if are_numbers and rng.chance(0.8) { [":", ","] } else { hyphens }
+    pieces.push(draw_from(edit rng, marks))
+    pieces.push(parts[i])
   }
 
   pieces
@@ -48,6 +55,28 @@ test "a match is widened to a compound of up to 40 characters, or to its part of
         matches = [Match { term: 0, start, end: start + char.utf8_size() }]
         highlights = pick(text, matches, word.size()).flat_map(passage => passage.highlights)
         expect highlights.map(each => each.span) == [word]
+      }
+    }
+  }
+}
+
+test "no passage cuts a compound of up to 40 characters, whatever its limit and context" (
+  seed: u32,
+) {
+  var rng = random.new(seed)
+  for _ in 0..10 {
+    Case { text: middle, words } = draw_case(edit rng)
+    text = "{middle} due"
+    matches = [
+      Match { term: 0, start: 0, end: text.first_chars(1).size },
+      Match { term: 1, start: text.size - 3, end: text.size },
+    ]
+
+    for context in 0..text.size {
+      for passage in pick(text, matches, rng.between(3, text.size), count: 2, context) {
+        for at in [passage.span.start, passage.span.end] {
+          expect not words.any(word => word.start < at < word.end)
+        }
       }
     }
   }
