@@ -3,7 +3,6 @@
 ## Open questions about the spec
 - **Must a loop over `terms` give one order, however the matches arrive?** The spec says that their order doesn't matter, and results do compare equal. But terms that matched exactly the same bytes are met in the order that they arrived, so a caller who colors a highlight by its first term can see it. The alternatives are to require terms that can be sorted, which rules out variants, or to offer only `has` and `size`, with no loop.
 - **Should asking for every passage be fast?** The spec allows a sweep for each, and when windows tie, as in a search for one word, each takes one. So the time can grow with the square of the matches. The alternative is to stop a sweep at the first window that ties with the last passage, which complicates the sweep and its proof.
-- **Should the default test keep "non-refundable", "-5", "12:30" and "1'000" whole?** It cuts at those marks, so a passage can open with "refundable". Joining them would make words longer, and a match in a word that's over the limit is left out.
 - **Is a passage still the shortest once it has context?** It can't be. So context is off unless the caller asks for it, and then rule 1 is about the passage's `core`.
 - **Should a later passage favor terms that haven't been shown yet?** The spec only ranks the first. Here every passage is ranked the same way, in the text that the earlier ones left.
 
@@ -15,7 +14,8 @@
 5. The order of my matches doesn't matter.
 6. Every match that a passage covers is highlighted, and nothing else is.
 7. Each passage costs about one sweep over the sorted matches.
-8. With the default words, the time grows only in step with the text, even for a megabyte of "1,1,1,…" with a match at each digit.
+8. With the default words, the time grows only in step with the text, even for a megabyte of "a-a-a-…" or "1,1,1,…" with a match at each letter or digit.
+9. With the default words, no passage or highlight cuts a hyphenated word, a time or a signed number of up to 40 characters, as README.md defines them.
 
 ## Other rules that a user would notice
 - The `terms` of a passage or a highlight are a Set, because a caller's variant has no order to sort by.
@@ -24,3 +24,5 @@
 - A match that a passage's edge cuts through isn't highlighted or counted there.
 - Context drops the spaces at its outer ends, and leading punctuation that closed a word which was cut off, if the boundary test allows a cut there. That punctuation is each run of `.,;:!?)]` that a space follows, with or without a space before it. It stays if the context reaches the very start of the text.
 - The default boundary test treats a run of flag emoji as one word. It never cuts just before an accent or an invisible mark, so a space that has one after it stays in the context, along with any leftovers before that.
+- In the default words, a digit is a decimal digit of any script, even one without spaces, so the Thai "๑๒:๓๐" is one word. A currency sign is any that Unicode files as one.
+- A hyphen, an apostrophe, a colon or a minus sign joins even if it or its neighbor has an accent or an invisible mark on it, and a minus sign opens the text if only such marks come before it. Any other joining mark that has one on it is parted from what's before it. They all count toward a word's 40 characters.

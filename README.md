@@ -40,7 +40,7 @@ demo/main.stet has a mail preview and a contract review. To see them, run `stet 
 | `limit` | The greatest length of a passage, including its context. |
 | `count` | The most passages to return. The default is 1. |
 | `context` | The most text to add on each side of a passage. The default is 0. To fill the limit, pass the limit. |
-| `is_boundary` | Your own test for word boundaries, as in `(text, at) => text[at] == ' ' or text[at - 1] == ' '`. It's only asked about offsets between two characters, and has to give the same answer each time. It may keep a cache. |
+| `is_boundary` | Your own test for word boundaries, in place of [the default words](#the-default-words), as in `(text, at) => text[at] == ' ' or text[at - 1] == ' '`. It's only asked about offsets between two characters, and has to give the same answer each time. It may keep a cache. |
 
 It returns the passages, best first. Each has the `span` to show, the `core` that's left without its context, the `terms` that it covers, and its `highlights`. `pieces()` gives the highlights along with the plain text between them. Nothing is escaped for you.
 
@@ -50,9 +50,28 @@ It returns the passages, best first. Each has the `span` to show, the `core` tha
 - **A match that's longer than the limit,** once it's widened to whole words, is left out. If they all are, there are no passages.
 - **Context is added last,** so it never changes which passages are chosen. The two sides share the spare length, and the better of two passages gets the text between them.
 - **Matches that overlap share one highlight,** which has all their terms. A match in the context is highlighted too.
-- **By default, a word** is a run of letters, digits and underscores, and "don't" and "1,000.50" are each one word. So are words and numbers that other languages spell with such marks, as in "il·legal" and "１，５００". In a word of more than 40 characters, such as a list, each comma stands alone. Accents and emoji are never split. In scripts without spaces, such as Chinese and Thai, each character counts as a word, so bring your own test if you have a dictionary. A run of Katakana is one word.
 
 After two sorts, each passage costs at most one sweep over the matches, with a heap for those in the current window. In bench/main.stet, a million shuffled matches take about 0.2 s for one passage and 0.5 s for a thousand. When the best windows tie, as they do in repetitive text or a search for one word, each passage takes a whole sweep. There it adds about 10 ms if three terms take turns, 25 ms if eight come in no pattern, and 30 to 40 ms if a long window holds thousands. That's the slowest case that was found, and not a limit. So asking for every passage can take quadratic time: all 40,000 matches of one word take about 6 s. If you don't trust the text, keep `count` small.
+
+With the default words, finding the boundaries takes time in step with the text. It's slowest in a long list or hyphenated word: a megabyte of "1,1,1,…" or "a-a-a-…", with a match at each digit or letter, takes 1 to 2 s, and up to about 3 s in other scripts.
+
+## The default words
+
+A word is a run of letters, digits and underscores. Accents and emoji are never split. In scripts without spaces, such as Chinese and Thai, each character counts as a word. A run of Katakana is one word. Some marks are part of a word too:
+
+| Mark | When it joins | Examples |
+|-|-|-|
+| A single hyphen (`-`, U+2010 or U+2011), or an apostrophe | It has a letter, a digit or an underscore on each side. Katakana and the scripts without spaces don't count. | `non-refundable`, `2027-01-06`, `don't`, `1'000` |
+| A colon, a point or a comma | It has a digit on each side. | `12:30`, `1,000.50` |
+| A minus sign (`-` or U+2212), with any one currency sign after it | It opens the text or follows white space, `(` or `[`, and a digit comes next. | `-5`, `-$500` |
+| The like marks of other languages | They're inside a word or a number that's spelled with them. | `il·legal`, `１，５００` |
+
+Where a word would come to more than 40 characters (code points), as in a web address or a list, its hyphens and each `:` and `,` in it stand alone. Its other marks, and a minus sign that opens it, still join.
+
+No simple rule suits every text, and these have limits. If you need more, bring your own test as `is_boundary`. It can call `is_word_boundary` for the cases that it leaves alone.
+- **A passage can still leave out what changes a word's meaning.** Two hyphens, an en dash and an em dash part words, so "non–refundable" with an en dash can show as "refundable". So can a "non-refundable" that's part of a word of more than 40 characters. The minus in "x=-5", "-.5" or "$-5" isn't part of the number, and nor is the currency sign in "$5".
+- **A match can still be lost in a word that's longer than your limit.** A list or a hyphenated word of up to 40 characters stays whole, though that may be more than 40 bytes. So does a longer one that only other marks join, such as "1.2.3.…".
+- **There's no dictionary,** so a passage can cut a Chinese or Thai word of several characters.
 
 ## What's proved
 
@@ -79,7 +98,7 @@ The default boundary test always ends and never panics. With that test, cutting 
 
 ## What's only tested
 
-- **The default word rules.** Examples cover each rule, and every pair of ASCII characters is tried. tests/word_rules.tests tries every character beside letters and digits, and lists the marks that join them and the scripts that don't.
+- **The default word rules.** Examples cover each rule, and every pair of ASCII characters is tried. tests/word_rules.tests tries every character beside letters and digits, and lists the marks that join them and the scripts that don't. tests/word_model.tests compares drawn text with a slow model of the rules for hyphens, signs and long words. tests/compounds.tests checks that no passage or highlight cuts a drawn hyphenated word, time or signed number of up to 40 characters, and that a match in a longer one is found.
 - **How much context is added.** The proofs would allow none at all. Drawn cases check that it takes all the room that it may and that each side gets its half, and which spaces and marks it drops.
 - **The order in which a loop meets `terms`,** which `==` ignores. Drawn cases check that shuffling the matches only reorders terms that matched exactly the same bytes.
 - **Cost.** test/large.sh checks that the benchmark finishes within a minute, which would catch quadratic work for one passage, but not a small slowdown.

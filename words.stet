@@ -8,7 +8,8 @@ type Role = letter | digit | katakana | connector | attached | flag_half | other
 // How two characters are tied together. A `loose` tie gives way in a word that's too long.
 type Tie = apart | loose | firm
 
-// A word of more characters than this is likelier to be a list, in which a match would be lost.
+// A word of more characters than this is likely to be a list or a web address. If it stayed whole,
+// a match in it would be widened past the caller's limit, and lost.
 const longest_compound = 40
 
 // Returns whether a passage may start or end at byte `at`.
@@ -41,6 +42,7 @@ fn tie_at(text: Str, at: Size) -> Tie {
   if is_same_word(role(previous), role(next)) { return :firm }
   if is_link(text, previous, previous_at, at) { return tie_of(previous) }
   if is_link(text, next, at, at + next_size) { return tie_of(next) }
+  if is_in_sign(text, previous, previous_at, at) { return :firm }
 
   // This keeps CR LF and joined emoji whole. It's given just the two neighbors, because it would
   // otherwise read back through a whole run of emoji.
@@ -48,7 +50,7 @@ fn tie_at(text: Str, at: Size) -> Tie {
 }
 
 fn tie_of(link: Char) -> Tie {
-  if link == ',' { :loose } else { :firm }
+  if is_hyphen(link) or link is ':' | ',' { :loose } else { :firm }
 }
 
 // Whether the word around `at` would be too long if all its ties held. It stops counting as soon as
@@ -81,9 +83,12 @@ table is_same_word(previous: Role, next: Role) -> Bool {
   _                               | _                               => false
 }
 
-// Whether the character at start..end joins its neighbors, as in "don't", "3.14" and "1,000".
+// Whether the character at start..end joins its neighbors, as in "don't", "Net-30" and "1,000".
 fn is_link(text: Str, char: Char, start: Size, end: Size) -> Bool {
-  (next, _) = text.bytes.decode_char(end) else return false
+  // Only these marks reach past an accent or an invisible character that's on them.
+  reaches_past = is_hyphen(char) or is_apostrophe(char) or char == ':'
+  following = if reaches_past { base_after(text, end) } else { text.bytes.decode_char(end) }
+  (next, _) = following else return false
   can_link(char, next)
     and base_before(text, start) is some((previous, _))
     and can_link(char, previous)
@@ -91,9 +96,12 @@ fn is_link(text: Str, char: Char, start: Size, end: Size) -> Bool {
 
 // Whether this mark is part of a word when it has such a neighbor on each side.
 fn can_link(mark: Char, neighbor: Char) -> Bool {
+  if is_hyphen(mark) or is_apostrophe(mark) {
+    return role(neighbor) is :letter | :digit | :connector
+  }
+
   match mark {
-    '\'' | '‘' | '’' | '＇' => role(neighbor) is :letter | :connector
-    '.' | ',' | '\u{2024}' | '﹒' | '．' | '\u{66c}' => role(neighbor) == :digit
+    ':' | '.' | ',' | '\u{2024}' | '﹒' | '．' | '\u{66c}' => role(neighbor) == :digit
 
     // These are raised dots, as in the Catalan "il·legal".
     '\u{b7}' | '\u{387}' | '\u{2027}' => role(neighbor) == :letter
@@ -111,6 +119,31 @@ fn can_link(mark: Char, neighbor: Char) -> Bool {
   }
 }
 
+fn is_hyphen(char: Char) -> Bool { char is '-' | '\u{2010}' | '\u{2011}' }
+
+fn is_apostrophe(char: Char) -> Bool { char is '\'' | '‘' | '’' | '＇' }
+
+fn is_currency(char: Char) -> Bool { unicode.category(char) == :currency_symbol }
+
+// Whether the character at start..end is the minus in "-5", or either of the signs in "-$5".
+fn is_in_sign(text: Str, char: Char, start: Size, end: Size) -> Bool {
+  if not is_currency(char) { return is_minus(text, char, start, end) }
+  base_before(text, start) is some((previous, previous_at))
+    and is_minus(text, previous, previous_at, start)
+}
+
+// Whether the character at start..end makes a number negative, unlike the dash in "5%-9%".
+fn is_minus(text: Str, char: Char, start: Size, end: Size) -> Bool {
+  if char is not '-' | '\u{2212}' { return false }
+  if base_before(text, start) is some((previous, _)) {
+    if not (previous.is_space() or previous is '(' | '[') { return false }
+  }
+
+  (next, next_end) = base_after(text, end) else return false
+  if not is_currency(next) { return role(next) == :digit }
+  base_after(text, next_end) is some((amount, _)) and role(amount) == :digit
+}
+
 // Returns the last character before `at` that isn't attached to another, and where it starts.
 fn base_before(text: Str, at: Size) -> (Char, Size)? {
   require text.is_boundary(at)
@@ -119,6 +152,19 @@ fn base_before(text: Str, at: Size) -> (Char, Size)? {
   var rest = text[..at]
   while rest.next_back() is some(char) {
     if role(char) != :attached { return (char, rest.size) }
+  }
+
+  none
+}
+
+// Returns the first character from `at` on that isn't attached to another, and where it ends.
+fn base_after(text: Str, at: Size) -> (Char, Size)? {
+  require text.is_boundary(at)
+  claim if result is some((_, end)) { text.is_boundary(end) }
+
+  var rest = text[at..]
+  while rest.next_char() is some(char) {
+    if role(char) != :attached { return (char, text.size - rest.size) }
   }
 
   none

@@ -12,7 +12,7 @@ fn divided(text: Str) -> Text {
 }
 
 test "spaces and punctuation separate words" {
-  expect divided("Net-30, (see max_fee).") == "Net|-|30|,| |(|see| |max_fee|)|."
+  expect divided("Net-30, (see max_fee).") == "Net-30|,| |(|see| |max_fee|)|."
   expect divided("a\r\nb\u{200b}c") == "a|\r\n|b|\u{200b}|c"
 }
 
@@ -20,6 +20,34 @@ test "an apostrophe joins letters, and a point or a comma joins digits" {
   expect divided("don't l’été 'no'") == "don't| |l’été| |'|no|'"
   expect divided("__init__'s") == "__init__'s"
   expect divided("$1,000.50, 2. a.b") == "$|1,000.50|,| |2|.| |a|.|b"
+}
+
+test "a hyphenated word, a time and a signed number are each one word" {
+  word = each("Net-30", "2027-01-06", "12:30", "1'000", "1990's", "-5", "\u{2212}5", "-$5")
+  expect divided(word) == word
+}
+
+test "any form of hyphen or apostrophe joins letters, digits and underscores" {
+  mark = each("-", "\u{2010}", "\u{2011}", "'", "‘", "’", "＇")
+  word = "{each("a", "1", "_")}{mark}{each("a", "1", "_")}"
+  expect divided(word) == word
+}
+
+test "other dashes, and hyphens without such neighbors, stand alone" {
+  expected = each("a|-|-|b", "pre|-", "-|a", "1|–|2", "a|—|b", "5|\u{2212}|3", "東|-|京", "カ|-|カ")
+  expect divided(expected.replace("|", "")) == expected
+}
+
+test "a minus sign only joins a number that it opens" {
+  expected =
+    each("(|-5|)", "[|-€5|]", "a|\t|-5", "-| |5", "$|5|-|$|9", "5|%|-|9|%", "-|$|$|5", "-|$")
+  expect divided(expected.replace("|", "")) == expected
+}
+
+test "an accent or an invisible mark doesn't keep a hyphen, a colon or a minus from joining" {
+  word = each("a-\u{2060}b", "a'\u{301}b", "1:\u{200e}2", "-\u{200e}$\u{200e}5")
+  expect divided(word) == word
+  expect divided("\u{feff}-5 \u{200e}-5") == "\u{feff}|-5| \u{200e}|-5"
 }
 
 test "accents and soft hyphens stay in their words" {
@@ -44,7 +72,7 @@ test "the digits of any script make up numbers and words, as ASCII ones do" {
 }
 
 test "a link only joins its own kind, and only with one on each side" {
-  expect divided("1'2 a'1 1'a") == "1|'|2| |a|'|1| |1|'|a"
+  expect divided("a:b a:1 1:a") == "a|:|b| |a|:|1| |1|:|a"
   expect divided("a,b a.1 1.a") == "a|,|b| |a|.|1| |1|.|a"
   expect divided("a''b 1..2") == "a|'|'|b| |1|.|.|2"
   expect divided("'a .1 a'") == "'|a| |.|1| |a|'"
@@ -56,9 +84,17 @@ test "a quote, a wide comma or a narrow space only links where a language spells
   expect divided("9\u{202f}AM a\u{202f}b") == "9|\u{202f}|AM| |a|\u{202f}|b"
 }
 
-test "in a long word, the commas stand alone, and the other marks still join" {
+test "a word is long from 41 characters on, however many bytes they take" {
+  (first, second) = ("é".repeat(20), "b".repeat(19))
+  expect divided("{first}-{second}") == "{first}-{second}"
+  expect divided("{first}-{second}b") == "{first}|-|{second}b"
+  expect divided("{first}-{second}\u{301}") == "{first}|-|{second}\u{301}"
+}
+
+test "in a long word, the hyphens, colons and commas stand alone, and the other marks still join" {
   twos = "2".repeat(40)
-  expect divided("1.5,{twos}") == "1.5|,|{twos}"
+  expect divided("-1.5,{twos}") == "-1.5|,|{twos}"
+  expect divided("-$1'0:3\u{2011}{twos}") == "-$1'0|:|3|\u{2011}|{twos}"
   expect divided("1,1\u{600},{twos}") == "1|,|1\u{600},|{twos}"
 }
 
@@ -72,12 +108,13 @@ test "spaces, punctuation and symbols outside ASCII end a word too" {
   expect divided("a{char}b") == "a|{char}|b"
 }
 
-test "of all ASCII, only letters, digits, underscores and CR LF stay together" {
+test "of all ASCII, only letters, digits, underscores, CR LF and a negative digit stay together" {
   in_words = "abcdefghijklmnopqrstuvwxyzABCDEFGHIJKLMNOPQRSTUVWXYZ0123456789_"
   for first in 0..128 {
     for second in 0..128 {
       pair = "{Char(u8(first))}{Char(u8(second))}"
-      is_joined = pair == "\r\n" or pair.bytes.all(byte => in_words.bytes.has(byte))
+      is_negative = pair[0] == '-' and pair[1].is_digit()
+      is_joined = pair == "\r\n" or is_negative or pair.bytes.all(byte => in_words.bytes.has(byte))
       expect is_boundary(pair, 1) != is_joined
     }
   }

@@ -52,6 +52,8 @@ fn main() {
   time_repeated("emoji", "👍🏽", 10)
   time_repeated("ties", "a ", 100)
   time_compound("list", "1,")
+  time_compound("hyphens", "a-")
+  time_compound("hyphens with accents", "a\u{301}-\u{301}")
 
   // When windows tie, each passage costs a whole sweep. That's slower when the terms come in no
   // pattern, or when the window holds thousands of them.

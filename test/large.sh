@@ -19,6 +19,8 @@ flags: 0 passages
 emoji: 10 passages
 ties: 100 passages
 list: 1 passages
+hyphens: 1 passages
+hyphens with accents: 1 passages
 ties of 8 terms: 100 passages
 ties of distinct terms: 50 passages
 END

@@ -16,7 +16,7 @@ data Case {
 }
 
 // Letters and spaces are the commonest, and the rest each meet one of the default word rules.
-const alphabet: Str = "aaabbé   11'.,)\r\n東\u{301}\u{200d}👩🏽🇫"
+const alphabet: Str = "aaabbé   11'.,)-:$\r\n東\u{301}\u{200d}👩🏽🇫"
 
 // A case's own edges are drawn apart from the text, as a caller's test could put them anywhere.
 fn draw_case(edit rng: random.Rng) -> Case {

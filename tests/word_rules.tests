@@ -33,8 +33,9 @@ fn is_attached(char: Char) -> Bool {
 // Armenian, Hebrew and Arabic spell with the marks in the second list.
 const underscores: Str = "_‿⁀⁔︳︴﹍﹎﹏＿"
 const like_letters: Str = "\u{55a}\u{55b}\u{55c}\u{55e}\u{5f3}\u{66b}"
-const between_letters: Str = "'‘’＇\u{b7}\u{387}\u{2027}\u{5f4}"
-const between_digits: Str = ".,\u{2024}﹒．\u{66c}\u{202f}"
+const between_either: Str = "-\u{2010}\u{2011}'‘’＇"
+const between_letters: Str = "{between_either}\u{b7}\u{387}\u{2027}\u{5f4}"
+const between_digits: Str = "{between_either}:.,\u{2024}﹒．\u{66c}\u{202f}"
 
 test "just these marks, spaces and symbols join their neighbors" {
   (neighbor, links) = each(
@@ -51,6 +52,25 @@ test "just these marks, spaces and symbols join their neighbors" {
   })
 
   expect joined == "{underscores}{links}".char_list().sorted()
+}
+
+// The characters that `is_picked` picks out, of those that aren't attached to another.
+fn bases_where(is_picked: fn(Char) -> Bool) -> List<Char> {
+  assigned_chars().filter(char => not is_attached(char) and is_picked(char))
+}
+
+test "a minus joins a number just after white space or a bracket, and across a currency sign" {
+  openers = bases_where(char => char.is_space() or char is '(' | '[')
+  expect bases_where(char => {
+    is_word_boundary("{char}-5", char.utf8_size())
+      and not is_word_boundary("{char}-5", char.utf8_size() + 1)
+  }) == openers
+
+  expect bases_where(char => is_one_word("{char}$5") and unicode.grapheme_count("{char}$") == 2)
+    == ['-', '\u{2212}']
+  expect bases_where(char => is_one_word("-{char}5")) == bases_where(char => {
+    unicode.category(char) is :currency_symbol | :decimal_number or char == '\u{66b}'
+  })
 }
 
 test "no accent or invisible mark splits a word, and only Katakana ends at a digit" {
