@@ -1,17 +1,11 @@
 # Notes
 
-## Open questions about the spec
-- **Must a loop over `terms` give one order, however the matches arrive?** The spec says that their order doesn't matter, and results do compare equal. But terms that matched exactly the same bytes are met in the order that they arrived, so a caller who colors a highlight by its first term can see it. The alternatives are to require terms that can be sorted, which rules out variants, or to offer only `has` and `size`, with no loop.
-- **Should asking for every passage be fast?** The spec allows a sweep for each, and when windows tie, as in a search for one word, each takes one. So the time can grow with the square of the matches. The alternative is to stop a sweep at the first window that ties with the last passage, which complicates the sweep and its proof.
-- **Is a passage still the shortest once it has context?** It can't be. So context is off unless the caller asks for it, and then rule 1 is about the passage's `core`.
-- **Should a later passage favor terms that haven't been shown yet?** The spec only ranks the first. Here every passage is ranked the same way, in the text that the earlier ones left.
-
 ## Rules that must always hold
-1. No passage within the limit covers more distinct terms than my first one, and none that covers as many is shorter.
+1. No passage within the limit covers more distinct terms than my first one, and none that covers as many is shorter. With context, that's about the passage's `core`.
 2. No passage is longer than my limit.
 3. No passage or highlight splits a word or a character.
 4. My passages never overlap.
-5. The order of my matches doesn't matter.
+5. The order of my matches doesn't matter, apart from the order in which a loop meets terms that matched the same bytes.
 6. Every match that a passage covers is highlighted, and nothing else is.
 7. Each passage costs about one sweep over the sorted matches.
 8. With the default words, the time grows only in step with the text, even for a megabyte of "a-a-a-…" or "1,1,1,…" with a match at each letter or digit.

@@ -44,9 +44,17 @@ demo/main.stet has a mail preview and a contract review. To see them, run `stet 
 
 It returns the passages, best first. Each has the `span` to show, the `core` that's left without its context, the `terms` that it covers, and its `highlights`. `pieces()` gives the highlights along with the plain text between them. Nothing is escaped for you.
 
+The `terms` of a passage or a highlight are a Set, and may be variants. The order of your matches doesn't change the result, with one exception: a loop over `terms` meets those that matched the same bytes in the order that their matches arrived. For a steady order, go through your own list of terms with `has`:
+
+```stet
+for term in ["invoice", "pay"] {
+  if passage.terms.has(term) { Console.print(term) }
+}
+```
+
 - **Offsets and lengths are bytes of UTF-8,** and a range leaves out its end. If a match is backward, outside the text or inside a character, `pick` fails with `BadMatch`. An empty match is ignored.
 - **A passage covers a term** if one of the term's matches is wholly inside it.
-- **A tie goes to the earlier passage.** Each later passage is the best that overlaps none of those before it.
+- **A tie goes to the earlier passage.** Each later passage is the best that overlaps none of those before it, whichever terms they showed.
 - **A match that's longer than the limit,** once it's widened to whole words, is left out. If they all are, there are no passages.
 - **Context is added last,** so it never changes which passages are chosen. The two sides share the spare length, and the better of two passages gets the text between them.
 - **Matches that overlap share one highlight,** which has all their terms. A match in the context is highlighted too.

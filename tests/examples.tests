@@ -156,6 +156,12 @@ test "terms that matched exactly the same bytes are met in the order that they a
   expect passage.terms.keys() == terms and passage.highlights[0].terms.keys() == terms
 }
 
+test "going through one's own list with `has` gives a steady order" {
+  terms: List<Int> = each([1, 2, 3], [3, 1, 2])
+  passage = copy pick("fee", terms.map(term => Match { term, start: 0, end: 3 }), 80)[0]
+  expect [4, 3, 2, 1].filter(term => passage.terms.has(term)) == [3, 2, 1]
+}
+
 // A long list is sorted in another way than a short one, and that has to keep ties in order too.
 test "that's so for thousands of terms as well" {
   text = "fee ".repeat(3)
