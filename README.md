@@ -110,6 +110,6 @@ The default boundary test always ends and never panics. With that test, cutting 
 - **How much context is added.** The proofs would allow none at all. Drawn cases check that it takes all the room that it may and that each side gets its half, and which spaces and marks it drops.
 - **The order in which a loop meets `terms`,** which `==` ignores. Drawn cases check that shuffling the matches only reorders terms that matched exactly the same bytes.
 - **Cost.** test/large.sh checks that the benchmark finishes within a minute, which would catch quadratic work for one passage, but not a small slowdown.
-- **That a program which adds the package can be proved.** test/importer.sh proves one whose boundary tests keep state and use a port.
+- **That a program which adds the package can be proved.** slow/importer.sh proves one whose boundary tests keep state and use a port. It takes over a minute, so run it by hand, from the project's top.
 
 Apart from the proofs, tests/model.tests compares `pick` with a model that tries every word-aligned window, with the default boundary test and with drawn ones.

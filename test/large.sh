@@ -1,5 +1,5 @@
 #!/bin/sh
-# Runs the benchmark, which takes under ten seconds. If any of its cases took quadratic time, it
+# Runs the benchmark, which takes about twenty seconds. If any of its cases took quadratic time, it
 # would need hours.
 set -e
 mkdir -p tmp
