@@ -21,6 +21,15 @@ pub fn Starts.new(term_count: Size) -> Starts {
   Starts { latest: List<Size?>.filled(term_count, none), terms: 0, queue: Heap() }
 }
 
+// Forgets every start. The time depends on how many were added, and not on the number of terms.
+pub fn Starts.clear(edit self) {
+  claim @latest.size == old @latest.size and every start in @latest { start is none }
+
+  for start in @queue.unordered() { @latest[start.term] = none }
+  @queue.clear()
+  @terms = 0
+}
+
 pub fn Starts.add(edit self, term: Size, at: Size) {
   proved require term < @latest.size
   claim @latest == (old @latest).with_item_at(term, some(max(at, (old @latest)[term] else 0)))

@@ -18,12 +18,16 @@ pub fn Window.beats(self, other: Window) -> Bool {
 
 // Returns the window that beats all the others which start at `from` or later and are no longer
 // than `limit`, or none if no hit fits in one. The hits have to be sorted by their ends, and their
-// terms numbered below `term_count`.
+// terms numbered below the count that `starts` was made for. That's only scratch space, which the
+// caller keeps so that a sweep over a few hits doesn't pay for every term.
 //
 // The best window that ends with a given hit reaches back to the latest start of each term that's
 // within the limit.
-pub fn best_window(hits: [Hit], term_count: Size, from: Size, limit: Size) -> Window? {
-  proved require is_sorted_by_end(hits), every hit in hits { hit.term < term_count }
+pub fn best_window_using(edit starts: Starts, hits: [Hit], from: Size, limit: Size) -> Window? {
+  spec term_count = old starts.latest.size
+
+  proved require is_sorted_by_end(hits), every hit in hits { hit.term < starts.latest.size }
+  claim starts.latest.size == term_count
   claim if result is some(best) { fits(best.span, from, limit) and best.terms > 0 }
   claim if result is some(best) { best.terms == terms_in(hits, term_count, best.span) }
   claim if result is some(best) {
@@ -36,7 +40,8 @@ pub fn best_window(hits: [Hit], term_count: Size, from: Size, limit: Size) -> Wi
 
   claim is_unbeaten(result, hits, term_count, from, limit)
 
-  var starts = Starts.new(term_count), best: Window? = none
+  starts.clear()
+  var best: Window? = none
   spec var reached = from
   for done, hit in hits {
     invariant reached == if done == 0 { from } else { max(from, hits[done - 1].span.end - limit) }
@@ -71,6 +76,14 @@ pub fn best_window(hits: [Hit], term_count: Size, from: Size, limit: Size) -> Wi
   }
 
   best
+}
+
+// The same, for a single sweep over hits whose terms are numbered below `term_count`.
+pub fn best_window(hits: [Hit], term_count: Size, from: Size, limit: Size) -> Window? {
+  proved require is_sorted_by_end(hits), every hit in hits { hit.term < term_count }
+
+  var starts = Starts.new(term_count)
+  best_window_using(edit starts, hits, from, limit)
 }
 
 // The claims above are written in terms of these definitions.

@@ -16,6 +16,12 @@ test "a hit inside a longer one can be a window by itself" {
   expect best_window(hits, 2, 0, 10) == window(4, 7, 2)
 }
 
+test "a sweep sees nothing of an earlier one that used the same scratch space" {
+  var starts = Starts.new(3)
+  expect best_window_using(edit starts, [hit(0, 4, 5), hit(1, 6, 7)], 0, 10) == window(4, 7, 2)
+  expect best_window_using(edit starts, [hit(1, 0, 1), hit(2, 8, 9)], 0, 10) == window(0, 9, 2)
+}
+
 type Small = Int where 0 <= it <= 7
 type Term = Int where 0 <= it <= 3
 
