@@ -6,6 +6,7 @@ pub module
 
 part proofs/excerpts, proofs/highlights, proofs/order
 
+import ./choosing
 import ./ranking
 import ./span
 import ./surroundings
@@ -170,6 +171,25 @@ pub fn pick<Term: Key + Copy>(
   }
 
   passages
+}
+
+// Returns up to `count` passages that show different terms, in the text's order. Together they're
+// no longer than `limit`, counting `gap` bytes for the mark that you'll put between each two. They
+// never show fewer terms than the best single passage would.
+//
+// Matches and `is_boundary` are treated as they are by `pick`.
+pub fn preview<Term: Key + Copy>(
+  text: Str,
+  matches: [Match<Term>],
+  limit: Size,
+  count: Size = 3,
+  is_boundary: fn(Str, Size) -> Bool = is_word_boundary,
+  gap: Size = 3,
+) -> List<Passage<Term>> fails BadMatch {
+  check_matches(text, matches)
+  (hits, terms) = widened_hits(text, matches, is_boundary)
+  cores = choosing.choose_cores(hits, terms.size, text.size, limit, count, gap)
+  cores.map(core => passage_at(core, core, hits, terms))
 }
 
 // Cuts the passage into its highlights and the plain text around them, in order, for markup.

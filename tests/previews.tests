@@ -1,0 +1,64 @@
+import excerpts { BadMatch, Match, Passage, Span, preview }
+import text_search
+
+fn search(text: Str, query: Str) -> List<Match<Text>> {
+  query.words().list().flat_map(word => {
+    text_search.find_all(text, word)
+      .map(at => Match<Text> { term: word, start: at.start, end: at.end })
+  })
+}
+
+// Returns each passage's range, and its text with the highlights in brackets.
+fn shown(text: Str, passages: [Passage<Text>]) -> List<Text> {
+  passages.map(passage => {
+    var line = "{passage.span.start}..{passage.span.end} "
+    for piece in passage.pieces() {
+      match piece {
+        :plain(span) => line.add(span.of(text))
+        :highlighted(highlight) => line.add("[{highlight.span.of(text)}]")
+      }
+    }
+
+    line
+  })
+}
+
+const mail: Str = "The invoice is overdue. I sent the overdue invoice twice. We met last week, and "
+  + "your refund is on its way."
+
+fn mail_matches() -> List<Match<Text>> { search(mail, "invoice overdue refund") }
+
+test "each passage shows a term that the others don't" {
+  expect shown(mail, preview(mail, mail_matches(), 50))
+    == ["35..50 [overdue] [invoice]", "85..91 [refund]"]
+}
+
+test "one passage is enough if it covers every term" {
+  expect shown(mail, preview(mail, mail_matches(), 56))
+    == ["35..91 [overdue] [invoice] twice. We met last week, and your [refund]"]
+}
+
+test "each core keeps to its share, and they come back in the text's order" {
+  expect shown(mail, preview(mail, mail_matches(), 30))
+    == ["4..11 [invoice]", "15..22 [overdue]", "85..91 [refund]"]
+}
+
+test "one passage is used in place of several that cover no more terms" {
+  expect shown(mail, preview(mail, mail_matches(), 16)) == ["35..50 [overdue] [invoice]"]
+}
+
+test "a match that's longer than the share is shown if it fits the limit" {
+  expect shown(mail, preview(mail, mail_matches(), 6)) == ["85..91 [refund]"]
+}
+
+test "a count of 0 gives no passages" {
+  expect preview(mail, mail_matches(), each(5, 6), count: 0).is_empty()
+}
+
+test "a bad match is refused as it is by pick" {
+  matches = mail_matches() + [Match<Text> { term: "way", start: 100, end: 200 }]
+  expect preview(mail, matches, each(5, 6), count: each(0, 3)) fails BadMatch {
+    start: 100,
+    end: 200,
+  }
+}
