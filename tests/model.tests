@@ -2,11 +2,11 @@
 import excerpts { Match, Span, pick }
 import random
 
-type Term = Int where 0 <= it <= 4
+pub type Term = Int where 0 <= it <= 4
 
 // `edges` lists, in order, every offset at which a passage may start or end. They're either the
 // default test's, or those of a test that the case gives to `pick`.
-data Case {
+pub data Case {
   text: Text,
   edges: List<Size>,
   has_own_test: Bool,
@@ -19,10 +19,10 @@ data Case {
 const alphabet: Str = "aaabbé   11'.,)-:$\r\n東\u{301}\u{200d}👩🏽🇫"
 
 // A case's own edges are drawn apart from the text, as a caller's test could put them anywhere.
-fn draw_case(edit rng: random.Rng) -> Case {
+pub fn draw_case(edit rng: random.Rng, most_chars: Size) -> Case {
   chars = alphabet.char_list()
   var text = "", offsets: List<Size> = [0]
-  for _ in 0..=rng.below(30) {
+  for _ in 0..=rng.below(most_chars) {
     text.push_char(chars[rng.below(chars.size)])
     offsets.push(text.size)
   }
@@ -51,11 +51,12 @@ fn Case.matches_in(self, window: Span) -> List<Match<Term>> {
   @matches.filter(each => window.start <= each.start < each.end <= window.end)
 }
 
-fn Case.terms_in(self, window: Span) -> Set<Term> {
+pub fn Case.terms_in(self, window: Span) -> Set<Term> {
   Set.of(@matches_in(window).map(each => each.term))
 }
 
-fn Case.model(self) -> List<Span> {
+// Returns every word-aligned window that's within the limit and covers a term, best first.
+pub fn Case.windows(self) -> List<Span> {
   var windows = List<Span>()
   for start in @edges {
     for end in @edges {
@@ -65,9 +66,12 @@ fn Case.model(self) -> List<Span> {
 
   windows.retain(window => @terms_in(window).size > 0)
   windows.sort_by(window => (-@terms_in(window).size, window.end - window.start, window.start))
+  windows
+}
 
+fn Case.model(self) -> List<Span> {
   var chosen = List<Span>()
-  for window in windows {
+  for window in @windows() {
     if chosen.all(other => other.end <= window.start or window.end <= other.start) {
       chosen.push(window)
     }
@@ -76,7 +80,7 @@ fn Case.model(self) -> List<Span> {
   chosen
 }
 
-fn Case.picked(self, count: Size) -> List<excerpts.Passage<Term>> {
+pub fn Case.picked(self, count: Size) -> List<excerpts.Passage<Term>> {
   if not @has_own_test { return pick(@text, @matches, @limit, count, @context) }
   pick(@text, @matches, @limit, count, @context, is_boundary: (_, at) => @edges.has(at))
 }
@@ -84,7 +88,7 @@ fn Case.picked(self, count: Size) -> List<excerpts.Passage<Term>> {
 // Each seed stands for several cases, since one run of a test is cheap.
 fn draw_cases(seed: u32) -> List<Case> {
   var rng = random.new(seed)
-  List.filled_by(40, _ => draw_case(edit rng))
+  List.filled_by(40, _ => draw_case(edit rng, most_chars: 30))
 }
 
 test "the passages are those that trying every word-aligned window gives" (seed: u32) {
@@ -169,7 +173,7 @@ fn draw_punctuated(edit rng: random.Rng) -> Text {
 }
 
 // A highlight is a run of words that matches touch. It's only cut where no match reaches across.
-fn Case.model_highlights(self, window: Span) -> List<Span> {
+pub fn Case.model_highlights(self, window: Span) -> List<Span> {
   inside = @matches_in(window)
   cuts = @edges.filter(at => not inside.any(each => each.start < at < each.end))
   runs = List.filled_by(cuts.size - 1, i => Span { start: cuts[i], end: cuts[i + 1] })
@@ -215,7 +219,7 @@ fn Case.are_tied(self, a: Term, b: Term, window: Span) -> Bool {
 }
 
 // `==` ignores a Set's order, but a caller who lists the terms would see it.
-fn Case.expect_same_order(self, terms: Set<Term>, others: Set<Term>, window: Span) {
+pub fn Case.expect_same_order(self, terms: Set<Term>, others: Set<Term>, window: Span) {
   for place, later in terms.keys() {
     for earlier in terms.keys()[..place] {
       is_in_order = others.position(earlier) is some(at) and others.keys()[at..].has(later)

@@ -1,0 +1,100 @@
+// Compares `preview` with a model that follows README.md, and tries every word-aligned window.
+import excerpts { Match, Passage, Span, preview }
+import random
+import ./model { Case, draw_case }
+
+data PreviewCase { case: Case, count: Size, gap: Size }
+
+// The texts are long for their limits, or else one passage would usually cover every term.
+fn draw_previews(seed: u32) -> List<PreviewCase> {
+  var rng = random.new(seed)
+  List.filled_by(20, _ => {
+    drawn = draw_case(edit rng, most_chars: 70)
+    limit = rng.below(45)
+    context = if rng.chance(0.5) { limit } else { drawn.context }
+    count = if rng.chance(0.1) { 99 } else { rng.below(6) }
+    PreviewCase { case: Case { ..drawn, limit, context }, count, gap: rng.below(6) }
+  })
+}
+
+fn PreviewCase.previewed(self) -> List<Passage<model.Term>> {
+  Case { text, edges, has_own_test, matches, limit, .. } = @case
+  if not has_own_test { return preview(text, matches, limit, @count, gap: @gap) }
+  preview(text, matches, limit, @count, (_, at) => edges.has(at), @gap)
+}
+
+fn PreviewCase.terms_in(self, spans: [Span]) -> Size {
+  Set.of(spans.flat_map(span => @case.terms_in(span).keys())).size
+}
+
+fn PreviewCase.length(self, spans: [Span]) -> Int {
+  spans.sum(span => span.size()) + @gap * max(spans.size - 1, 0)
+}
+
+fn PreviewCase.model_cores(self) -> List<Span> {
+  windows = @case.windows()
+  var cores = List<Span>()
+  while cores.size < @count {
+    room = @case.limit - cores.sum(core => core.size() + @gap)
+    candidates = windows.filter(window => {
+      window.size() <= room
+        and cores.all(core => core.end <= window.start or window.end <= core.start)
+        and @terms_in(cores + [window]) > @terms_in(cores)
+    })
+
+    shortest = candidates.map(window => window.size()).min() else break
+    var share = room / (@count - cores.size)
+    if shortest > share { share = shortest }
+
+    var within = candidates.filter(window => window.size() <= share)
+    within.sort_by(window => (-@terms_in(cores + [window]), window.size(), window.start))
+    cores.push(within[0])
+  }
+
+  if @count > 0 and windows.first() is some(single) and @terms_in([single]) >= @terms_in(cores) {
+    return [single]
+  }
+
+  cores.sorted_by(core => core.start)
+}
+
+test "a preview is what following its rules by hand gives" (seed: u32) {
+  for drawn in draw_previews(seed) {
+    expect drawn.previewed().map(passage => passage.core) == drawn.model_cores()
+  }
+}
+
+test "a preview fits its limit, and shows as many terms as the best single passage" (seed: u32) {
+  for drawn in draw_previews(seed) {
+    spans = drawn.previewed().map(passage => passage.span)
+    expect spans.size <= drawn.count and drawn.length(spans) <= drawn.case.limit
+    for best in drawn.case.picked(min(drawn.count, 1)) {
+      expect drawn.terms_in(spans) >= best.terms.size
+    }
+  }
+}
+
+test "the terms and highlights are those of every match that a passage covers" (seed: u32) {
+  for drawn in draw_previews(seed) {
+    case = drawn.case
+    for passage in drawn.previewed() {
+      expect passage.terms == case.terms_in(passage.span)
+      expect passage.highlights.map(each => each.span) == case.model_highlights(passage.span)
+      expect passage.highlights.all(each => each.terms == case.terms_in(each.span))
+    }
+  }
+}
+
+test "the order of the matches doesn't change a preview, and nor do repeats" (seed: u32) {
+  var rng = random.new(seed)
+  for drawn in draw_previews(seed) {
+    case = drawn.case
+    var matches = case.matches + case.matches.first_items(3)
+    rng.shuffle(edit matches)
+    shuffled = PreviewCase { ..drawn, case: Case { ..case, matches } }.previewed()
+    expect shuffled == drawn.previewed()
+    for i, passage in drawn.previewed() {
+      case.expect_same_order(passage.terms, shuffled[i].terms, passage.span)
+    }
+  }
+}
