@@ -7,6 +7,7 @@ pub module
 part proofs/excerpts, proofs/highlights, proofs/order
 
 import ./choosing
+import ./layout
 import ./ranking
 import ./span
 import ./surroundings
@@ -177,6 +178,8 @@ pub fn pick<Term: Key + Copy>(
 // no longer than `limit`, counting `gap` bytes for the mark that you'll put between each two. They
 // never show fewer terms than the best single passage would.
 //
+// Neighbors with no more than `gap` bytes between them become one passage.
+//
 // Matches and `is_boundary` are treated as they are by `pick`.
 pub fn preview<Term: Key + Copy>(
   text: Str,
@@ -189,7 +192,8 @@ pub fn preview<Term: Key + Copy>(
   check_matches(text, matches)
   (hits, terms) = widened_hits(text, matches, is_boundary)
   cores = choosing.choose_cores(hits, terms.size, text.size, limit, count, gap)
-  cores.map(core => passage_at(core, core, hits, terms))
+  extents = layout.arrange(cores, gap)
+  extents.map(extent => passage_at(extent.span, extent.core, hits, terms))
 }
 
 // Cuts the passage into its highlights and the plain text around them, in order, for markup.

@@ -58,9 +58,30 @@ fn PreviewCase.model_cores(self) -> List<Span> {
   cores.sorted_by(core => core.start)
 }
 
+data Modeled { span: Span, core: Span }
+
+fn PreviewCase.join(self, edit passages: List<Modeled>) {
+  for i in reverse 1..max(passages.size, 1) {
+    (first, second) = (passages[i - 1], passages[i])
+    if second.span.start > first.span.end + @gap { continue }
+    passages.remove(i)
+    passages[i - 1] = Modeled {
+      span: Span { start: first.span.start, end: second.span.end },
+      core: Span { start: first.core.start, end: second.core.end },
+    }
+  }
+}
+
+fn PreviewCase.model(self) -> List<Modeled> {
+  var passages = @model_cores().map(core => Modeled { span: core, core })
+  @join(edit passages)
+  passages
+}
+
 test "a preview is what following its rules by hand gives" (seed: u32) {
   for drawn in draw_previews(seed) {
-    expect drawn.previewed().map(passage => passage.core) == drawn.model_cores()
+    expect drawn.previewed().map(each => Modeled { span: each.span, core: each.core })
+      == drawn.model()
   }
 }
 

@@ -43,6 +43,12 @@ test "each core keeps to its share, and they come back in the text's order" {
     == ["4..11 [invoice]", "15..22 [overdue]", "85..91 [refund]"]
 }
 
+test "neighbors join if the text between them is no longer than the gap" {
+  passages = preview(mail, mail_matches(), 30, gap: 4)
+  expect shown(mail, passages) == ["4..22 [invoice] is [overdue]", "85..91 [refund]"]
+  expect passages[0].core == Span { start: 4, end: 22 }
+}
+
 test "one passage is used in place of several that cover no more terms" {
   expect shown(mail, preview(mail, mail_matches(), 16)) == ["35..50 [overdue] [invoice]"]
 }
