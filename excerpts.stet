@@ -22,8 +22,8 @@ pub data Match<Term> { term: Term, start: Int, end: Int }
 
 pub data Passage<Term: Key> {
   span: Span,                         // This is what to show: the core, and any context around it.
-  core: Span,                         // This is the shortest part that covers the terms.
-  terms: Set<Term>,                   // Each of these has a match that's wholly inside the core.
+  core: Span,                         // This is the part that was chosen, before any context.
+  terms: Set<Term>,                   // Each of these has a match that's wholly inside the span.
   highlights: List<Highlight<Term>>,  // These are in the text's order, and never overlap.
 }
 
@@ -178,7 +178,9 @@ pub fn pick<Term: Key + Copy>(
 // no longer than `limit`, counting `gap` bytes for the mark that you'll put between each two. They
 // never show fewer terms than the best single passage would.
 //
-// Neighbors with no more than `gap` bytes between them become one passage.
+// The passages share the spare length as context, up to `context` bytes on either side of each. By
+// default only the limit holds that back. Neighbors with no more than `gap` bytes between them
+// become one passage.
 //
 // Matches and `is_boundary` are treated as they are by `pick`.
 pub fn preview<Term: Key + Copy>(
@@ -186,13 +188,14 @@ pub fn preview<Term: Key + Copy>(
   matches: [Match<Term>],
   limit: Size,
   count: Size = 3,
+  context: Size = Size.largest(),
   is_boundary: fn(Str, Size) -> Bool = is_word_boundary,
   gap: Size = 3,
 ) -> List<Passage<Term>> fails BadMatch {
   check_matches(text, matches)
   (hits, terms) = widened_hits(text, matches, is_boundary)
   cores = choosing.choose_cores(hits, terms.size, text.size, limit, count, gap)
-  extents = layout.arrange(cores, gap)
+  extents = layout.arrange(text, cores, limit, context, gap, is_boundary)
   extents.map(extent => passage_at(extent.span, extent.core, hits, terms))
 }
 

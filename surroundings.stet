@@ -57,7 +57,7 @@ pub fn add_context(
 }
 
 // Each side is offered half of the spare length, and then whatever the other side didn't use.
-fn grow(
+pub fn grow(
   text: Str,
   core: Span,
   room: Span,

@@ -18,9 +18,12 @@ fn draw_previews(seed: u32) -> List<PreviewCase> {
 }
 
 fn PreviewCase.previewed(self) -> List<Passage<model.Term>> {
-  Case { text, edges, has_own_test, matches, limit, .. } = @case
-  if not has_own_test { return preview(text, matches, limit, @count, gap: @gap) }
-  preview(text, matches, limit, @count, (_, at) => edges.has(at), @gap)
+  Case { text, edges, has_own_test, matches, limit, context } = @case
+  if not has_own_test {
+    return preview(text, matches, limit, @count, context, gap: @gap)
+  }
+
+  preview(text, matches, limit, @count, context, (_, at) => edges.has(at), @gap)
 }
 
 fn PreviewCase.terms_in(self, spans: [Span]) -> Size {
@@ -72,8 +75,43 @@ fn PreviewCase.join(self, edit passages: List<Modeled>) {
   }
 }
 
+// The first edge from `low` on, and then past any spaces and marks that a cut left over.
+fn PreviewCase.start_from(self, low: Int, core_start: Size) -> Size {
+  edge = @case.edges.filter(at => at >= low)[0]
+  var tidy = edge
+  for at in edge..core_start {
+    byte = @case.text[at]
+    if byte.is_space() { tidy = at + 1 } else if edge == 0 or not ".,;:!?)]".has(byte) { break }
+  }
+
+  if @case.edges.has(tidy) { tidy } else { edge }
+}
+
+// The last edge up to `high`, and then back before any spaces.
+fn PreviewCase.end_by(self, high: Int, core_end: Size) -> Size {
+  edge = @case.edges.filter(at => at <= high).reversed()[0]
+  tidy = core_end + @case.text[core_end..edge].trim_end().size
+  if @case.edges.has(tidy) { tidy } else { edge }
+}
+
+fn PreviewCase.add_context(self, edit passages: [Modeled]) {
+  for i in 0..passages.size {
+    core = passages[i].core
+    offer = (@case.limit - @length(passages.map(each => each.span))) / (passages.size - i)
+    low = max(core.start - @case.context, passages.get(i - 1)?.span.end else 0)
+    high = min(core.end + @case.context, passages.get(i + 1)?.span.start else @case.text.size)
+
+    first_half = core.start - @start_from(max(low, core.start - offer / 2), core.start)
+    end = @end_by(min(high, core.end + offer - first_half), core.end)
+    start = @start_from(max(low, core.start - (offer - (end - core.end))), core.start)
+    passages[i].span = Span { start, end }
+  }
+}
+
 fn PreviewCase.model(self) -> List<Modeled> {
   var passages = @model_cores().map(core => Modeled { span: core, core })
+  @join(edit passages)
+  @add_context(edit passages)
   @join(edit passages)
   passages
 }
@@ -91,6 +129,16 @@ test "a preview fits its limit, and shows as many terms as the best single passa
     expect spans.size <= drawn.count and drawn.length(spans) <= drawn.case.limit
     for best in drawn.case.picked(min(drawn.count, 1)) {
       expect drawn.terms_in(spans) >= best.terms.size
+    }
+  }
+}
+
+test "a preview's passages are whole words, in order, and more than a gap apart" (seed: u32) {
+  for drawn in draw_previews(seed) {
+    spans = drawn.previewed().map(passage => passage.span)
+    for i, span in spans {
+      expect span.size() > 0 and drawn.case.edges.has(span.start) and drawn.case.edges.has(span.end)
+      expect spans[..i].all(earlier => earlier.end + drawn.gap < span.start)
     }
   }
 }

@@ -29,7 +29,7 @@ const mail: Str = "The invoice is overdue. I sent the overdue invoice twice. We 
 fn mail_matches() -> List<Match<Text>> { search(mail, "invoice overdue refund") }
 
 test "each passage shows a term that the others don't" {
-  expect shown(mail, preview(mail, mail_matches(), 50))
+  expect shown(mail, preview(mail, mail_matches(), 50, context: 0))
     == ["35..50 [overdue] [invoice]", "85..91 [refund]"]
 }
 
@@ -39,22 +39,58 @@ test "one passage is enough if it covers every term" {
 }
 
 test "each core keeps to its share, and they come back in the text's order" {
-  expect shown(mail, preview(mail, mail_matches(), 30))
+  expect shown(mail, preview(mail, mail_matches(), 30, context: 0))
     == ["4..11 [invoice]", "15..22 [overdue]", "85..91 [refund]"]
 }
 
 test "neighbors join if the text between them is no longer than the gap" {
-  passages = preview(mail, mail_matches(), 30, gap: 4)
+  passages = preview(mail, mail_matches(), 30, context: 0, gap: 4)
   expect shown(mail, passages) == ["4..22 [invoice] is [overdue]", "85..91 [refund]"]
   expect passages[0].core == Span { start: 4, end: 22 }
 }
 
 test "one passage is used in place of several that cover no more terms" {
-  expect shown(mail, preview(mail, mail_matches(), 16)) == ["35..50 [overdue] [invoice]"]
+  expect shown(mail, preview(mail, mail_matches(), 16, context: 0))
+    == ["35..50 [overdue] [invoice]"]
 }
 
 test "a match that's longer than the share is shown if it fits the limit" {
   expect shown(mail, preview(mail, mail_matches(), 6)) == ["85..91 [refund]"]
+}
+
+test "by default, context fills the limit" {
+  expect shown(mail, preview(mail, mail_matches(), 50))
+    == ["31..57 the [overdue] [invoice] twice.", "80..101 your [refund] is on its"]
+
+  expect shown(mail, preview(mail, mail_matches(), 50, count: 1))
+    == ["24..74 I sent the [overdue] [invoice] twice. We met last week"]
+}
+
+const demand: Str = "Pay the late fee now, or we will have to close the account."
+
+test "what one passage doesn't use of its offer goes to those after it" {
+  expect shown(demand, preview(demand, search(demand, "Pay fee account"), 40))
+    == ["0..7 [Pay] the", "13..24 [fee] now, or", "47..59 the [account]."]
+}
+
+test "neighbors join again once they have their context" {
+  passages = preview(demand, search(demand, "Pay fee account"), 44)
+  expect shown(demand, passages)
+    == ["0..21 [Pay] the late [fee] now,", "41..59 close the [account]."]
+  expect passages[0].core == Span { start: 0, end: 16 }
+}
+
+test "a match that context brings in is highlighted, and counts among the terms" {
+  passages = preview(demand, search(demand, "Pay the account"), 36)
+  expect shown(demand, passages) == ["0..16 [Pay] [the] late fee", "47..59 [the] [account]."]
+  expect passages[1].core == Span { start: 51, end: 58 }
+  expect passages[1].terms == Set.of(["the", "account"])
+}
+
+test "the largest limit, count and gap don't overflow" {
+  most = Size.largest()
+  passages = preview(mail, mail_matches(), most, count: each(3, most), gap: each(0, most))
+  expect passages.map(passage => passage.span) == [Span { start: 0, end: mail.size }]
 }
 
 test "a count of 0 gives no passages" {
