@@ -13,7 +13,8 @@ pub fn choose_cores(
   count: Size,
   gap: Size,
 ) -> List<Span> {
-  if count == 0 { return [] }
+  proved require count > 0
+
   single = best_window(hits, term_count, 0, limit) else return []
   (cores, terms) = choose_one_by_one(hits, term_count, text_size, limit, count, gap)
 

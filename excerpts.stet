@@ -182,7 +182,8 @@ pub fn pick<Term: Key + Copy>(
 // default only the limit holds that back. Neighbors with no more than `gap` bytes between them
 // become one passage.
 //
-// Matches and `is_boundary` are treated as they are by `pick`.
+// Matches and `is_boundary` are treated as they are by `pick`. If no match fits the limit, the
+// preview is the text's opening.
 pub fn preview<Term: Key + Copy>(
   text: Str,
   matches: [Match<Term>],
@@ -193,6 +194,8 @@ pub fn preview<Term: Key + Copy>(
   gap: Size = 3,
 ) -> List<Passage<Term>> fails BadMatch {
   check_matches(text, matches)
+  if count == 0 { return [] }
+
   (hits, terms) = widened_hits(text, matches, is_boundary)
   cores = choosing.choose_cores(hits, terms.size, text.size, limit, count, gap)
   extents = layout.arrange(text, cores, limit, context, gap, is_boundary)

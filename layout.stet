@@ -6,6 +6,7 @@ import ./surroundings
 pub data Extent { span: Span, core: Span }
 
 // Returns the passages for these cores, which have to be in the text's order and fit the limit.
+// With no cores, it returns the text's opening.
 pub fn arrange(
   text: Str,
   cores: [Span],
@@ -14,6 +15,11 @@ pub fn arrange(
   gap: Size,
   is_boundary: fn(Str, Size) -> Bool,
 ) -> List<Extent> {
+  if cores.is_empty() {
+    core = surroundings.opening(text, limit, is_boundary)
+    return if core.size() > 0 { [Extent { span: core, core }] } else { [] }
+  }
+
   var extents = join(cores.map(core => Extent { span: core, core }), gap)
   share_context(text, edit extents, limit, context, gap, is_boundary)
   join(extents, gap)

@@ -56,6 +56,13 @@ pub fn add_context(
   grown
 }
 
+// Returns as much of the start of the text as fits the limit, without the spaces at either end. It
+// may be empty.
+pub fn opening(text: Str, limit: Size, is_boundary: fn(Str, Size) -> Bool) -> Span {
+  start = start_between(text, 0, text.size, is_boundary)
+  Span { start, end: end_between(text, start, min(text.size, start + limit), is_boundary) }
+}
+
 // Each side is offered half of the spare length, and then whatever the other side didn't use.
 pub fn grow(
   text: Str,

@@ -1,5 +1,5 @@
 // Draws words that are made of several parts, and checks what a search shows of them.
-import excerpts { Match, Span, pick }
+import excerpts { Match, Span, pick, preview }
 import random
 import unicode
 
@@ -73,7 +73,12 @@ test "no passage cuts a compound of up to 40 characters, whatever its limit and 
     ]
 
     for context in 0..text.size {
-      for passage in pick(text, matches, rng.between(3, text.size), count: 2, context) {
+      limit = rng.between(3, text.size)
+      passages = pick(text, matches, limit, count: 2, context)
+        + preview(text, matches, limit, count: 2, context)
+        + preview(text, matches[..0], limit)
+
+      for passage in passages {
         for at in [passage.span.start, passage.span.end] {
           expect not words.any(word => word.start < at < word.end)
         }

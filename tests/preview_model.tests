@@ -110,6 +110,13 @@ fn PreviewCase.add_context(self, edit passages: [Modeled]) {
 
 fn PreviewCase.model(self) -> List<Modeled> {
   var passages = @model_cores().map(core => Modeled { span: core, core })
+  if passages.is_empty() and @count > 0 {
+    spaces = @case.text.size - @case.text.trim_start().size
+    start = if @case.edges.has(spaces) { spaces } else { 0 }
+    opening = Span { start, end: @end_by(start + @case.limit, start) }
+    if opening.size() > 0 { return [Modeled { span: opening, core: opening }] }
+  }
+
   @join(edit passages)
   @add_context(edit passages)
   @join(edit passages)

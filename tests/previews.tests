@@ -87,6 +87,30 @@ test "a match that context brings in is highlighted, and counts among the terms"
   expect passages[1].terms == Set.of(["the", "account"])
 }
 
+test "if no match fits the limit, the preview is the text's opening" {
+  opening = Span { start: 0, end: 3 }
+  expect preview(mail, mail_matches(), 5)
+    == [Passage<Text> { span: opening, core: opening, terms: Set(), highlights: [] }]
+}
+
+fn opening_of(text: Str, limit: Size) -> List<Text> {
+  shown(text, preview(text, List<Match<Text>>(), limit, context: 0))
+}
+
+test "the opening has no white space at its ends, and fills the limit whatever the context" {
+  expect opening_of("\n\n  Hi Ann, thanks for lunch.", 16) == ["4..18 Hi Ann, thanks"]
+  expect opening_of("\u{3000}\u{a0}Hi Ann\u{a0}\r\n", 99) == ["5..11 Hi Ann"]
+}
+
+test "the opening keeps its punctuation, and white space that it can't be cut from" {
+  expect opening_of(" ... and so on", 7) == ["1..8 ... and"]
+  expect opening_of("  \u{301}Hi Ann", 7) == ["0..6   \u{301}Hi"]
+}
+
+test "an opening that would be empty gives no passages" {
+  expect opening_of(each("Unbelievable", "", "   ", "         "), 5).is_empty()
+}
+
 test "the largest limit, count and gap don't overflow" {
   most = Size.largest()
   passages = preview(mail, mail_matches(), most, count: each(3, most), gap: each(0, most))
