@@ -1,0 +1,36 @@
+// Times previews of a million matches, and of text that's meant to be slow.
+import excerpts { Match }
+import random
+
+const size = 1_000_000
+
+fn time(name: Str, text: Str, matches: [Match<Int>], limit: Size, count: Size) {
+  start = Clock.monotonic()
+  passages = excerpts.preview(text, matches, limit, count)
+  Console.print("{name}: {passages.size} passages in {(Clock.monotonic() - start).ms()} ms")
+}
+
+// Returns a match of one byte at each step, with the terms taking turns.
+fn spaced(count: Size, step: Size, terms: Size) -> List<Match<Int>> {
+  List.filled_by(count, i => Match { term: i % terms, start: i * step, end: i * step + 1 })
+}
+
+fn main() {
+  sentence = "I went there and came back. "
+  text = sentence.repeat(size)
+  var rng = random.new(1), few = spaced(size, sentence.size, terms: 8)
+  rng.shuffle(edit few)
+  time("8 terms", text, few, 100, 3)
+
+  var distinct = spaced(size, sentence.size, terms: size)
+  rng.shuffle(edit distinct)
+  for count in [3, 100] { time("distinct terms", text, distinct, 10 * count, count) }
+
+  // This would take many minutes if each stretch between two cores cost as much as a whole sweep.
+  time("a core for each term", text, spaced(5000, sentence.size, terms: 5000), 20_000, size)
+
+  time("list", "1,".repeat(size / 2), spaced(size / 2, 2, terms: 3), size, 3)
+  time("hyphens", "a-".repeat(size / 2), spaced(size / 2, 2, terms: 3), size, 3)
+  time("one word", "a".repeat(size), spaced(size, 1, terms: 3), size - 1, 3)
+  time("opening after spaces", " ".repeat(size) + text, [], size, 3)
+}
