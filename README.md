@@ -1,6 +1,6 @@
 # excerpts
 
-Given a text and the places where search terms matched, this Stet package picks the passages most worth showing. The best passage covers the most distinct terms within your length limit, and is the shortest that does. Passages and their highlights come back as ranges of whole words, ready for any markup.
+Given a text and the places where search terms matched, this Stet package picks the passages most worth showing. The best passage covers the most distinct terms within your length limit, and is the shortest that does. Passages and their highlights come back as ranges of whole words, ready for any markup. [`pick`](#pick) ranks passages, and [`preview`](#preview) fits a few that show different terms into one line.
 
 Add it to a program with `stet add PATH/TO/excerpts local/excerpts`.
 
@@ -62,6 +62,54 @@ for term in ["invoice", "pay"] {
 After two sorts, each passage costs at most one sweep over the matches, with a heap for those in the current window. In bench/main.stet, a million shuffled matches take about 0.2 s for one passage and 0.5 s for a thousand. When the best windows tie, as they do in repetitive text or a search for one word, each passage takes a whole sweep. There it adds about 10 ms if three terms take turns, 25 ms if eight come in no pattern, and 30 to 40 ms if a long window holds thousands. That's the slowest case that was found, and not a limit. So asking for every passage can take quadratic time: all 40,000 matches of one word take about 6 s. If you don't trust the text, keep `count` small.
 
 With the default words, finding the boundaries takes time in step with the text. It's slowest in a long list or hyphenated word: a megabyte of "1,1,1,…" or "a-a-a-…", with a match at each digit or letter, takes 1 to 2 s, and up to about 3 s in other scripts.
+
+## `preview`
+
+A mail client has one line for each result:
+
+```stet
+import local/excerpts { Match }
+
+fn main() {
+  text = "The invoice is overdue. I sent the overdue invoice twice. We met last week, and your "
+    + "refund is on its way."
+  matches = [
+    Match { term: "invoice", start: 4, end: 11 },
+    Match { term: "invoice", start: 43, end: 50 },
+    Match { term: "overdue", start: 15, end: 22 },
+    Match { term: "overdue", start: 35, end: 42 },
+    Match { term: "refund", start: 85, end: 91 },
+  ]
+
+  passages = excerpts.preview(text, matches, limit: 50)
+  line = passages.map(passage => passage.span.of(text)).join("…")
+  Console.print(line)  // the overdue invoice twice.…your refund is on its
+}
+```
+
+It takes the same `text`, `matches` and `is_boundary` as `pick`, and refuses the same bad matches. It returns the same kind of passages, but in the text's order. The rules about whole words, overlap, highlights and the order of your matches are the same too.
+
+| Parameter | What it is |
+|-|-|
+| `limit` | The greatest length of the whole preview: its passages, plus a gap between each two. If you also put a mark before the first or after the last, leave room for it yourself. |
+| `count` | The most passages to return. The default is 3, and 0 always gives none. |
+| `context` | The most text to add on each side of a passage. By default only the limit holds it back, just as if you passed the limit. |
+| `gap` | The length of the mark that you'll put between passages. The default is 3 bytes, for "…". It comes after `is_boundary`. |
+
+1. **Cores are chosen one at a time,** up to the count, until there's no candidate.
+   - The room is the limit, less the length of each core so far and a gap for each.
+   - A candidate is a word-aligned window that fits the room, overlaps no core, and covers a new term, meaning one that no core covers.
+   - The share is the room divided by the number of cores still allowed, rounded down. If no candidate is that short, it's the shortest candidate's length.
+   - Of the candidates within the share, the one with the most new terms wins, then the shortest, then the earliest.
+2. **Unbroken text wins a tie.** If `pick`'s first passage for the whole limit covers at least as many terms as those cores do together, its core alone is used instead. So a preview never shows fewer terms than the best single passage, though **another choice could sometimes fit more terms.**
+3. **Neighbors are joined** if there's no more than a gap's length of text between them. They become one passage, with that text, whose core runs from the first core's start to the last one's end.
+4. **Context is added,** in the text's order. Each passage is offered the preview's unused length, divided by the number of passages still to grow, itself included. It grows as it would in `pick` if its limit were its length plus that offer, and stops at its neighbors. Then neighbors are joined again.
+
+A passage's `terms` and `highlights` come from every match that it finally covers. So unlike in `pick`, it may have a term that its core lacks.
+
+**If there's no match, or none fits the limit, the preview is the text's opening.** That starts after any leading white space, if the boundary test allows a cut there. It runs as far as the limit allows, whatever the context, and ends as context does. Its core is the whole of it, and it has no terms. If it would be empty, there are no passages.
+
+After the same two sorts, and one sweep for the best single passage, choosing each core costs about one sweep, however large the count. In bench/previews.stet, a million shuffled matches take 0.3 to 0.5 s for three cores. If each has a term of its own, each further core adds about 50 ms. There are never more cores than terms.
 
 ## The default words
 
