@@ -142,22 +142,31 @@ Of every call of `pick`:
 - **It fails exactly when a match isn't a range of the text,** and names the one with the lowest offsets.
 - **It always ends, and never panics,** if the same is true of your boundary test. That test is only asked about offsets between two characters.
 
+Of every call of `preview`:
+- **With its gaps, it's never longer than the limit,** and it has at most `count` passages.
+- **Unless the count is 0, it shows at least as many distinct terms** as any word-aligned window within the limit.
+- **Its passages are in the text's order, and more than a gap apart.** None is empty, or starts or ends inside a word or a character. Neither side of a core gains more than `context`.
+- **A passage's `terms`** are exactly those with a match inside its span.
+- **What's said above about highlights, `pieces()`, failing, ending and never panicking** holds for it too.
+
 The default boundary test always ends and never panics. With that test, cutting a passage or its pieces out of the text with `of` never panics either.
 
 ### Where the proofs stop
 
 - A word is whatever the boundary test says it is. Where the default test puts boundaries is only tested.
-- The proofs are checked for Int terms, with the default test and with one that may put boundaries anywhere. All but those about order and pieces are also checked for Text terms, with the default test. proved.stet makes those calls. To have a rule proved for your own types, claim it of your function that calls `pick`.
+- The proofs about `pick` are checked for Int terms, with the default test and with one that may put boundaries anywhere. All but those about order and pieces are also checked for Text terms, with the default test. Those about `preview` are checked for Int terms with boundaries anywhere, and for Text terms with the default test. proved.stet makes those calls. To have a rule proved for your own types, claim it of your function that calls `pick` or `preview`.
 - They're about a boundary test that changes nothing and uses no port. With one that keeps a cache, say, the same code runs, but the rules above aren't proved.
 - They assume the claims of std and unicode, and that memory doesn't run out.
-- A `Passage` or a `Span` that you build yourself isn't covered. `of` checks as it runs that a span fits the text that you give it. Some of the package's other indexes and ranges keep their run-time checks too, though the proofs show that `pick` never fails them.
+- A `Passage` or a `Span` that you build yourself isn't covered. `of` checks as it runs that a span fits the text that you give it. Some of the package's other indexes and ranges keep their run-time checks too, though the proofs show that `pick` and `preview` never fail them.
 
 ## What's only tested
 
 - **The default word rules.** Examples cover each rule, and every pair of ASCII characters is tried. tests/word_rules.tests tries every character beside letters and digits, and lists the marks that join them and the scripts that don't. tests/word_model.tests compares drawn text with a slow model of the rules for hyphens, signs and long words. tests/compounds.tests checks that no passage or highlight cuts a drawn hyphenated word, time or signed number of up to 40 characters, and that a match in a longer one is found.
 - **How much context is added.** The proofs would allow none at all. Drawn cases check that it takes all the room that it may and that each side gets its half, and which spaces and marks it drops.
+- **Which passages a preview has,** beyond the rules above: the choice of its cores, what's joined, how context is shared, and the opening. tests/preview_model.tests compares them with a model that tries every word-aligned window.
+- **That the order of the matches doesn't matter to a preview.** Drawn cases shuffle and repeat them.
 - **The order in which a loop meets `terms`,** which `==` ignores. Drawn cases check that shuffling the matches only reorders terms that matched exactly the same bytes.
-- **Cost.** test/large.sh checks that the benchmark finishes within a minute, which would catch quadratic work for one passage, but not a small slowdown.
-- **That a program which adds the package can be proved.** slow/importer.sh proves one whose boundary tests keep state and use a port. It takes over a minute, so run it by hand, from the project's top.
+- **Cost.** test/large.sh checks that the benchmark finishes within a minute, which would catch quadratic work for one passage, but not a small slowdown. test/large_previews.sh does the same for previews, including one of 5,000 cores.
+- **That a program which adds the package can be proved.** slow/importer.sh proves one that calls `pick` and one that calls `preview`, with boundary tests that keep state and use a port. It takes over a minute, so run it by hand, from the project's top.
 
 Apart from the proofs, tests/model.tests compares `pick` with a model that tries every word-aligned window, with the default boundary test and with drawn ones.

@@ -1,8 +1,8 @@
 // Chooses the cores of a preview, which share one limit and each show something new.
-import ./ranking { ending_in }
-import ./span { Span }
+import ./ranking { ending_in, is_snug }
+import ./span { Span, are_apart, are_in_text_order }
 import ./starts { Starts }
-import ./sweep { Hit, Window, best_window, best_window_using }
+import ./sweep { Hit, Window, best_window, best_window_using, has_term, is_sorted_by_end, terms_in }
 
 // Returns up to `count` cores, in the text's order. They fit the limit with a gap between each two.
 pub fn choose_cores(
@@ -14,6 +14,16 @@ pub fn choose_cores(
   gap: Size,
 ) -> List<Span> {
   proved require count > 0
+  proved require is_sorted_by_end(hits), every hit in hits { hit.term < term_count }
+  proved require every hit in hits { hit.span.start < hit.span.end <= text_size }
+  claim result.size <= count and are_in_text_order(result)
+  claim every core in result { is_snug(core, hits, limit) }
+  claim result.sum(core => core.end - core.start + gap) <= limit + gap
+  claim every span: Span {
+    if span.size() <= limit {
+      terms_in(hits, term_count, span) <= terms_in_any(hits, term_count, result)
+    }
+  }
 
   single = best_window(hits, term_count, 0, limit) else return []
   (cores, terms) = choose_one_by_one(hits, term_count, text_size, limit, count, gap)
@@ -31,11 +41,33 @@ fn choose_one_by_one(
   count: Size,
   gap: Size,
 ) -> (List<Span>, Size) {
+  proved require is_sorted_by_end(hits), every hit in hits { hit.term < term_count }
+  proved require every hit in hits { hit.span.start < hit.span.end <= text_size }
+  claim result.0.size <= count and are_in_text_order(result.0)
+  claim every core in result.0 { is_snug(core, hits, limit) }
+  claim result.0.sum(core => core.end - core.start + gap) <= limit + gap
+  claim result.1 <= terms_in_any(hits, term_count, result.0)
+
   var cores = List<Span>(), room = Int(limit), starts = Starts.new(term_count)
 
   // A hit is fresh while no core overlaps it or covers its term.
   var fresh = copy hits, is_covered = List.filled(term_count, false)
   while cores.size < count {
+    invariant starts.latest.size == term_count and is_covered.size == term_count
+    invariant are_in_text_order(cores) and every each in cores { is_snug(each, hits, limit) }
+    invariant -gap <= room <= limit
+    invariant room == limit - cores.sum(each => each.end - each.start + gap)
+    invariant is_sorted_by_end(fresh) and every hit in fresh { hits.has(hit) }
+    invariant every hit in fresh {
+      every each in cores { are_apart(each, hit.span) }
+    }
+
+    invariant every term in 0..term_count {
+      if is_covered[term] {
+        any each in cores { has_term(hits, term, each) }
+      }
+    }
+
     // Every candidate holds a fresh hit, so the shortest candidate is one of those.
     shortest = fresh.min_by(hit => hit.span.size())?.span.size() else break
     if shortest > room { break }
@@ -64,14 +96,39 @@ fn best_between(
   text_size: Size,
   limit: Size,
 ) -> Window? {
+  proved require is_sorted_by_end(hits), every hit in hits { hit.term < starts.latest.size }
+  proved require every hit in hits { hit.span.start < hit.span.end <= text_size }
+  proved require are_in_text_order(cores), every core in cores { core.end <= text_size }
+  claim starts.latest.size == old starts.latest.size
+  claim if result is some(best) { is_snug(best.span, hits, limit) }
+  claim if result is some(best) {
+    every core in cores { are_apart(core, best.span) }
+  }
+
+  claim every hit in hits {
+    if hit.span.size() <= limit and every core in cores { are_apart(core, hit.span) } {
+      result is not none
+    }
+  }
+
   var best: Window? = none
   for next in 0..cores.size + 1 {
+    invariant every hit in hits {
+      if best is none
+          and hit.span.size() <= limit
+          and every core in cores { are_apart(core, hit.span) } {
+        next <= cores.size and (next == 0 or cores[next - 1].end <= hit.span.start)
+      }
+    }
+
     stretch = Span {
       start: if next > 0 { cores[next - 1].end } else { 0 },
       end: if next < cores.size { cores[next].start } else { text_size },
     }
 
-    found = best_window_using(edit starts, ending_in(hits, stretch), stretch.start, limit)
+    swept = ending_in(hits, stretch)
+    found = best_window_using(edit starts, swept, stretch.start, limit)
+    proof sweep.finds_what_fits(found, swept, starts.latest.size, stretch.start, limit)
     if found is some(window) and (best is not some(other) or window.beats(other)) { best = window }
   }
 
@@ -79,3 +136,8 @@ fn best_between(
 }
 
 fn overlap(a: Span, b: Span) -> Bool { a.start < b.end and b.start < a.end }
+
+// The number of distinct terms that have a hit wholly inside one of the spans.
+pub spec fn terms_in_any(hits: [Hit], term_count: Int, spans: [Span]) -> Int {
+  range_list(0, term_count).count(term => any span in spans { has_term(hits, term, span) })
+}

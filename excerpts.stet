@@ -193,13 +193,85 @@ pub fn preview<Term: Key + Copy>(
   is_boundary: fn(Str, Size) -> Bool = is_word_boundary,
   gap: Size = 3,
 ) -> List<Passage<Term>> fails BadMatch {
+  claim fails == matches.any(each => not is_range_of(text, each.start, each.end))
+  claim if fails BadMatch(bad) { is_earliest_bad(text, matches, bad) }
+  claim if succeeds { result.size <= count }
+
+  // The line that the caller makes of it is never too long.
+  claim if succeeds {
+    result.sum(passage => passage.span.end - passage.span.start + gap) - gap <= limit
+  }
+
+  // No single passage within the limit would have shown more terms.
+  claim if succeeds and count > 0 {
+    every other: Span {
+      if is_whole_words(text, other, is_boundary) and other.size() <= limit {
+        terms_covered(matches, other) <= terms_shown(matches, result)
+      }
+    }
+  }
+
+  // The passages are in order, and no mark stands for text that would have fitted in its place.
+  claim if succeeds {
+    every j in 0..result.size {
+      every i in 0..j { result[i].span.end + gap < result[j].span.start }
+    }
+  }
+
+  claim if succeeds {
+    every passage in result {
+      passage.core.size() > 0 and passage.span.covers(passage.core)
+    }
+  }
+
+  claim if succeeds {
+    every passage in result {
+      passage.core.start - passage.span.start <= context
+        and passage.span.end - passage.core.end <= context
+    }
+  }
+
+  claim if succeeds {
+    every passage in result {
+      is_whole_words(text, passage.span, is_boundary)
+        and is_whole_words(text, passage.core, is_boundary)
+    }
+  }
+
+  claim if succeeds {
+    every passage in result { are_terms_in(passage.terms, matches, passage.span) }
+  }
+
+  claim if succeeds {
+    every passage in result {
+      is_highlighted(text, matches, passage, is_boundary)
+        and every each in passage.highlights { is_range_of(text, each.span.start, each.span.end) }
+    }
+  }
+
   check_matches(text, matches)
   if count == 0 { return [] }
 
   (hits, terms) = widened_hits(text, matches, is_boundary)
   cores = choosing.choose_cores(hits, terms.size, text.size, limit, count, gap)
   extents = layout.arrange(text, cores, limit, context, gap, is_boundary)
-  extents.map(extent => passage_at(extent.span, extent.core, hits, terms))
+  passages = extents.map(extent => passage_at(extent.span, extent.core, hits, terms))
+  prove every core in cores { is_whole_words(text, core, is_boundary) }
+  prove every i, extent in extents {
+    passages[i].span == extent.span and passages[i].core == extent.core
+  }
+
+  proof shown_terms_carry_over(text, matches, passages, cores, hits, terms, is_boundary)
+  prove every passage in passages {
+    are_terms_in(passage.terms, matches, passage.span)
+      and is_highlighted(text, matches, passage, is_boundary)
+      and every each in passage.highlights { is_range_of(text, each.span.start, each.span.end) }
+  } by {
+    terms_carry_over(text, matches, passage, hits, terms, is_boundary)
+    highlights_carry_over(text, matches, passage, hits, terms, is_boundary)
+  }
+
+  passages
 }
 
 // Cuts the passage into its highlights and the plain text around them, in order, for markup.
@@ -270,6 +342,7 @@ fn widened_hits<Term: Key + Copy>(
   claim every hit in result.0 { hit.span.start < hit.span.end <= text.size }
   claim every hit in result.0 { widening.is_whole_characters(text, hit.span) }
   claim every hit in result.0 { is_whole_words(text, hit.span, is_boundary) }
+  claim result.1 == distinct_terms(matches)
   claim are_widened(text, matches, result.0, result.1, is_boundary)
   claim every window: Span {
     if is_whole_words(text, window, is_boundary) {
@@ -382,6 +455,12 @@ fn highlights_of<Term: Key + Copy>(hits: [Hit], terms: [Term]) -> List<Highlight
 // The number of distinct terms that have a match wholly inside the window.
 spec fn terms_covered<Term: Key + Copy>(matches: [Match<Term>], window: Span) -> Int {
   distinct_terms(matches).count(term => has_match(matches, term, window))
+}
+
+// The number of distinct terms that have a match wholly inside one of the passages.
+spec fn terms_shown<Term: Key + Copy>(matches: [Match<Term>], passages: [Passage<Term>]) -> Int {
+  distinct_terms(matches)
+    .count(term => any passage in passages { has_match(matches, term, passage.span) })
 }
 
 spec fn has_match<Term: Key + Copy>(matches: [Match<Term>], term: Term, window: Span) -> Bool {

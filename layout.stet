@@ -1,6 +1,7 @@
 // Turns a preview's cores into its passages.
-import ./span { Span }
+import ./span { Span, are_in_text_order }
 import ./surroundings
+import ./widening { is_whole_characters, is_whole_words }
 
 // Where a passage is in the text. The span is the core, and any context around it.
 pub data Extent { span: Span, core: Span }
@@ -15,6 +16,22 @@ pub fn arrange(
   gap: Size,
   is_boundary: fn(Str, Size) -> Bool,
 ) -> List<Extent> {
+  proved require are_in_text_order(cores)
+  proved require every core in cores { core.start < core.end and is_whole_characters(text, core) }
+  proved require cores.sum(core => core.end - core.start + gap) <= limit + gap
+  claim result.size <= max(cores.size, 1) and length_with_gaps(result, gap) <= limit + gap
+  claim are_spaced(result, gap + 1) and every extent in result { adds_at_most(extent, context) }
+  claim every core in cores {
+    any extent in result { extent.core.covers(core) }
+  }
+
+  claim if every core in cores { is_whole_words(text, core, is_boundary) } {
+    every extent in result {
+      is_whole_words(text, extent.span, is_boundary)
+        and is_whole_words(text, extent.core, is_boundary)
+    }
+  }
+
   if cores.is_empty() {
     core = surroundings.opening(text, limit, is_boundary)
     return if core.size() > 0 { [Extent { span: core, core }] } else { [] }
@@ -27,8 +44,28 @@ pub fn arrange(
 
 // Joins neighbors whose text between them is no longer than the mark that would replace it.
 fn join(extents: [Extent], gap: Size) -> List<Extent> {
+  proved require are_spaced(extents, 0)
+  claim result.size <= extents.size and are_spaced(result, gap + 1)
+  claim length_with_gaps(result, gap) <= length_with_gaps(extents, gap)
+  claim every extent in extents {
+    any each in result { each.core.covers(extent.core) }
+  }
+
+  claim every each in result { has_ends_from(each, extents) }
+
   var joined = List<Extent>()
-  for extent in extents {
+  for done, extent in extents {
+    invariant joined.size <= done and are_spaced(joined, gap + 1)
+    invariant if done > 0 {
+      joined.size > 0 and joined[joined.size - 1].span.end == extents[done - 1].span.end
+    }
+
+    invariant length_with_gaps(joined, gap) <= length_with_gaps(extents[..done], gap)
+    invariant every each in joined { has_ends_from(each, extents) }
+    invariant every earlier in extents[..done] {
+      any each in joined { each.core.covers(earlier.core) }
+    }
+
     if edit joined.last() is some(last) and extent.span.start - last.span.end <= gap {
       last.span.end = extent.span.end
       last.core.end = extent.core.end
@@ -49,9 +86,25 @@ fn share_context(
   gap: Size,
   is_boundary: fn(Str, Size) -> Bool,
 ) {
+  proved require are_spaced(extents, 0), length_with_gaps(extents, gap) <= limit + gap
+  proved require every extent in extents { is_whole_characters(text, extent.span) }
+  proved require every extent in extents { extent.span == extent.core }
+  claim are_spaced(extents, 0) and length_with_gaps(extents, gap) <= limit + gap
+  claim extents.size == old extents.size and every each in extents { adds_at_most(each, context) }
+  claim every i, given in old extents { extents[i].core == given.core }
+  claim every i, given in old extents {
+    if is_whole_words(text, given.span, is_boundary) {
+      is_whole_words(text, extents[i].span, is_boundary)
+    }
+  }
+
   // Each passage is counted with a gap after it, and the last one's is given back.
   var unused = limit + gap - extents.sum(extent => extent.span.size() + gap)
   for i in 0..extents.size {
+    invariant 0 <= unused == limit + gap - length_with_gaps(extents, gap)
+    invariant are_spaced(extents, 0)
+    invariant every j in i..extents.size { extents[j] == (old extents)[j] }
+
     before = extents[i].span
     free_start = if i > 0 { extents[i - 1].span.end } else { 0 }
     free_end = if i + 1 < extents.size { extents[i + 1].span.start } else { text.size }
@@ -64,4 +117,35 @@ fn share_context(
     extents[i].span = surroundings.grow(text, before, room, before.size() + offer, is_boundary)
     unused -= extents[i].span.size() - before.size()
   }
+}
+
+// The claims above are written in terms of these definitions.
+
+// The length of the passages, with a gap after each.
+pub spec fn length_with_gaps(extents: [Extent], gap: Int) -> Int {
+  extents.sum(extent => extent.span.end - extent.span.start + gap)
+}
+
+// Whether each passage holds a core that isn't empty, and they're in order, at least `least` apart.
+pub spec fn are_spaced(extents: [Extent], least: Int) -> Bool {
+  (every each in extents {
+    each.span.start <= each.core.start < each.core.end <= each.span.end
+  })
+    and every j in 0..extents.size {
+      every i in 0..j { extents[i].span.end + least <= extents[j].span.start }
+    }
+}
+
+pub spec fn adds_at_most(extent: Extent, context: Int) -> Bool {
+  extent.core.start - extent.span.start <= context and extent.span.end - extent.core.end <= context
+}
+
+// Whether the passage starts as one of these does, and ends as one does.
+spec fn has_ends_from(extent: Extent, parts: [Extent]) -> Bool {
+  (any each in parts {
+    each.span.start == extent.span.start and each.core.start == extent.core.start
+  })
+    and any each in parts {
+      each.span.end == extent.span.end and each.core.end == extent.core.end
+    }
 }

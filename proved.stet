@@ -89,7 +89,7 @@ fn agrees(
   }
 
   second = excerpts.pick(text, b, limit, count, context, is_boundary) catch _ { return false }
-  proof excerpts.results_agree(text, a, b, limit, count, context, first, second, is_boundary)
+  proof excerpts.results_agree(text, a, b, limit, count, first, second, is_boundary)
   first == second
 }
 
@@ -105,4 +105,46 @@ pub fn pick_with_text_terms(
   claim terminates
 
   excerpts.pick(text, matches, limit, count, context)
+}
+
+// The same goes for `preview`, with any boundaries, and with the default ones and text terms.
+pub fn preview_with_any_boundaries(
+  text: Str,
+  matches: [Match<Int>],
+  limit: Size,
+  count: Size,
+  context: Size,
+  boundaries: [Size],
+  gap: Size,
+) -> List<Passage<Int>> {
+  claim never panics
+  claim terminates
+
+  excerpts.preview(text, matches, limit, count, context, gap: gap, is_boundary: (whole, at) => {
+    if at == 0 or at >= whole.size or not whole.is_boundary(at) { panic("asked about byte {at}") }
+    boundaries.has(at)
+  })
+}
+
+pub fn cut_out_preview(
+  text: Str,
+  matches: [Match<Text>],
+  limit: Size,
+  count: Size,
+  context: Size,
+  gap: Size,
+) {
+  claim never panics
+  claim terminates
+
+  for passage in excerpts.preview(text, matches, limit, count, context, gap: gap) {
+    _ = passage.core.of(text)
+    _ = passage.span.of(text)
+    for piece in passage.pieces() {
+      match piece {
+        :plain(span) => _ = span.of(text)
+        :highlighted(highlight) => _ = highlight.span.of(text)
+      }
+    }
+  }
 }

@@ -27,3 +27,9 @@ pub spec fn never_overlap(spans: [Span]) -> Bool {
     every i in 0..j { are_apart(spans[i], spans[j]) }
   }
 }
+
+pub spec fn are_in_text_order(spans: [Span]) -> Bool {
+  every j in 0..spans.size {
+    every i in 0..j { spans[i].end <= spans[j].start }
+  }
+}

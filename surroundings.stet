@@ -59,6 +59,8 @@ pub fn add_context(
 // Returns as much of the start of the text as fits the limit, without the spaces at either end. It
 // may be empty.
 pub fn opening(text: Str, limit: Size, is_boundary: fn(Str, Size) -> Bool) -> Span {
+  claim result.size() <= limit and is_whole_words(text, result, is_boundary)
+
   start = start_between(text, 0, text.size, is_boundary)
   Span { start, end: end_between(text, start, min(text.size, start + limit), is_boundary) }
 }

@@ -64,3 +64,21 @@ proof fn ranks_carry_over<Term: Key + Copy>(
     }
   }
 }
+
+// Passages that hold a preview's cores show every term that those cover.
+proof fn shown_terms_carry_over<Term: Key + Copy>(
+  text: Str,
+  matches: [Match<Term>],
+  passages: [Passage<Term>],
+  cores: [Span],
+  hits: [Hit],
+  terms: [Term],
+  is_boundary: fn(Str, Size) -> Bool,
+) {
+  require terms == distinct_terms(matches), are_widened(text, matches, hits, terms, is_boundary)
+  require every core in cores {
+    any passage in passages { passage.span.covers(core) }
+  }
+
+  claim choosing.terms_in_any(hits, terms.size, cores) <= terms_shown(matches, passages)
+}

@@ -39,7 +39,6 @@ internal proof fn results_agree<Term: Key + Copy>(
   b: [Match<Term>],
   limit: Size,
   count: Size,
-  context: Size,
   first: [Passage<Term>],
   second: [Passage<Term>],
   is_boundary: fn(Str, Size) -> Bool,
@@ -47,8 +46,13 @@ internal proof fn results_agree<Term: Key + Copy>(
   require are_same_matches(a, b)
   require is_ranked(text, a, limit, count, first, is_boundary)
   require is_ranked(text, b, limit, count, second, is_boundary)
-  require has_its_context(text, first, limit, context, is_boundary)
-  require has_its_context(text, second, limit, context, is_boundary)
+
+  // The caller shows this from `has_its_context`. Naming that here would need the claims of
+  // `add_context`, which aren't proved for a program that never calls `pick`.
+  require if first.map(passage => passage.core) == second.map(passage => passage.core) {
+    first.map(passage => passage.span) == second.map(passage => passage.span)
+  }
+
   require every passage in first { are_terms_in(passage.terms, a, passage.span) }
   require every passage in second { are_terms_in(passage.terms, b, passage.span) }
   require every passage in first { is_highlighted(text, a, passage, is_boundary) }

@@ -32,3 +32,33 @@ fn main() {
 }
 END
 stet prove --thorough
+
+# This one never calls `pick`, so its proof can't lean on anything that only `pick` reaches.
+cat > src/main.stet <<'END'
+import local/excerpts { Match }
+
+fn with_any_test(text: Str, matches: [Match<Str>], limit: Size, count: Size, gap: Size) {
+  var asked = Set<Size>()
+  context = Random.below(99)
+  _ = excerpts.preview(text, matches, limit, count, context, gap: gap, is_boundary: (_, at) => {
+    asked.add(at) == (Random.below(2) == 0)
+  })
+}
+
+fn main() {
+  text = Env.get("TEXT") else "Please pay the invoices."
+  matches = [Match { term: "invoice", start: 15, end: 22 }]
+  var known = Map<Size, Bool>()
+  cached = excerpts.preview(text, matches, 40, is_boundary: (whole, at) => {
+    known.get_or_insert_by(at, () => excerpts.is_word_boundary(whole, at))
+  })
+
+  at_spaces = excerpts.preview(text, matches, 40, is_boundary: (whole, at) => {
+    whole[at] == ' ' or whole[at - 1] == ' '
+  })
+
+  Console.print("{cached == excerpts.preview(text, matches, 40)} {cached == at_spaces}")
+  _ = with_any_test(text, matches, Random.below(99), Random.below(99), Random.below(99))
+}
+END
+stet prove --thorough
