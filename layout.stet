@@ -61,7 +61,6 @@ fn join(extents: [Extent], gap: Size) -> List<Extent> {
     }
 
     invariant length_with_gaps(joined, gap) <= length_with_gaps(extents[..done], gap)
-    invariant every each in joined { has_ends_from(each, extents) }
     invariant every earlier in extents[..done] {
       any each in joined { each.core.covers(earlier.core) }
     }

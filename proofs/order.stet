@@ -71,13 +71,13 @@ internal proof fn results_agree<Term: Key + Copy>(
       prove is_left(text, second[first.size].core, limit, first, is_boundary)
     }
 
+    // Whichever is longer, its next core was left for the other to choose.
     if second.size < first.size {
       prove is_left(text, first[second.size].core, limit, second, is_boundary)
     }
   }
 
   prove first.map(passage => passage.core) == second.map(passage => passage.core)
-  prove first.map(passage => passage.span) == second.map(passage => passage.span)
   prove every rank in 0..first.size { first[rank] == second[rank] } by {
     terms_agree(a, b, first[rank].span, first[rank].terms, second[rank].terms)
     highlights_agree(text, a, b, first[rank], second[rank], is_boundary)

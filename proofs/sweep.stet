@@ -46,7 +46,5 @@ pub proof fn finds_what_fits(found: Window?, hits: [Hit], term_count: Int, from:
     if fits(hit.span, from, limit) { found is not none }
   } by {
     prove has_term(hits, range_list(0, term_count)[hit.term], hit.span)
-    count_range(range_list(0, term_count), term => has_term(hits, term, hit.span))
-    prove terms_in(hits, term_count, hit.span) > 0
   }
 }
