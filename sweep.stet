@@ -81,6 +81,17 @@ pub fn best_window_using(edit starts: Starts, hits: [Hit], from: Size, limit: Si
 // The same, for a single sweep over hits whose terms are numbered below `term_count`.
 pub fn best_window(hits: [Hit], term_count: Size, from: Size, limit: Size) -> Window? {
   proved require is_sorted_by_end(hits), every hit in hits { hit.term < term_count }
+  claim if result is some(best) { fits(best.span, from, limit) and best.terms > 0 }
+  claim if result is some(best) { best.terms == terms_in(hits, term_count, best.span) }
+  claim if result is some(best) {
+    any hit in hits { hit.span.start == best.span.start }
+  }
+
+  claim if result is some(best) {
+    any hit in hits { hit.span.end == best.span.end }
+  }
+
+  claim is_unbeaten(result, hits, term_count, from, limit)
 
   var starts = Starts.new(term_count)
   best_window_using(edit starts, hits, from, limit)
