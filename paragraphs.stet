@@ -1,0 +1,29 @@
+// Finds where blank lines part a text into paragraphs.
+import ./span { Span }
+
+// Two blank lines in a row share the line feed between them.
+pub type Paragraphs { text_size: Size, blank_lines: List<Span> }
+
+const padding = ascii_set(" \t\r")
+
+pub fn Paragraphs.new(text: Str) -> Paragraphs {
+  var blank_lines = List<Span>(), at = 0
+  while text.bytes[at..].find('\n') is some(distance) {
+    start = at + distance
+    at = text.bytes.skip(start + 1, padding)
+    if at < text.size and text[at] == '\n' { blank_lines.push(Span { start, end: at + 1 }) }
+  }
+
+  Paragraphs { text_size: text.size, blank_lines }
+}
+
+// Returns all the text that can be reached from this offset without taking any part of a blank
+// line. Inside one, that's nothing.
+pub fn Paragraphs.around(self, at: Size) -> Span {
+  proved require at <= @text_size
+
+  next = @blank_lines.partition_point(line => line.end <= at)
+  start = if next > 0 { @blank_lines[next - 1].end } else { 0 }
+  end = if next < @blank_lines.size { @blank_lines[next].start } else { @text_size }
+  if at <= end { Span { start, end } } else { Span { start: at, end: at } }
+}
