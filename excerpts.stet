@@ -8,6 +8,7 @@ part proofs/excerpts, proofs/highlights, proofs/order
 
 import ./choosing
 import ./layout
+import ./paragraphs { Paragraphs }
 import ./ranking
 import ./span
 import ./surroundings
@@ -254,7 +255,7 @@ pub fn preview<Term: Key + Copy>(
 
   (hits, terms) = widened_hits(text, matches, is_boundary)
   cores = choosing.choose_cores(hits, terms.size, text.size, limit, count, gap)
-  extents = layout.arrange(text, cores, limit, context, gap, is_boundary)
+  extents = layout.arrange(text, Paragraphs.new(text), cores, limit, context, gap, is_boundary)
   passages = extents.map(extent => passage_at(extent.span, extent.core, hits, terms))
   prove every core in cores { is_whole_words(text, core, is_boundary) }
   prove every i, extent in extents {

@@ -1,4 +1,5 @@
 // Turns a preview's cores into its passages.
+import ./paragraphs { Paragraphs }
 import ./span { Span, are_in_text_order }
 import ./surroundings
 import ./widening { is_whole_characters, is_whole_words }
@@ -10,6 +11,7 @@ pub data Extent { span: Span, core: Span }
 // With no cores, it returns the text's opening.
 pub fn arrange(
   text: Str,
+  paragraphs: Paragraphs,
   cores: [Span],
   limit: Size,
   context: Size,
@@ -38,7 +40,7 @@ pub fn arrange(
   }
 
   var extents = join(cores.map(core => Extent { span: core, core }), gap)
-  share_context(text, edit extents, limit, context, gap, is_boundary)
+  share_context(text, paragraphs, edit extents, limit, context, gap, is_boundary)
   join(extents, gap)
 }
 
@@ -76,9 +78,11 @@ fn join(extents: [Extent], gap: Size) -> List<Extent> {
   joined
 }
 
-// Offers each passage in turn an equal part of the length that's still unused.
+// Offers each passage in turn an equal part of the length that's still unused. It stops at its
+// neighbors and at blank lines.
 fn share_context(
   text: Str,
+  paragraphs: Paragraphs,
   edit extents: [Extent],
   limit: Size,
   context: Size,
@@ -108,8 +112,8 @@ fn share_context(
     free_start = if i > 0 { extents[i - 1].span.end } else { 0 }
     free_end = if i + 1 < extents.size { extents[i + 1].span.start } else { text.size }
     room = Span {
-      start: max(free_start, before.start - context),
-      end: min(free_end, before.end + context),
+      start: max(max(free_start, paragraphs.around(before.start).start), before.start - context),
+      end: min(min(free_end, paragraphs.around(before.end).end), before.end + context),
     }
 
     offer = unused / (extents.size - i)

@@ -19,8 +19,8 @@ pub data Case {
 const alphabet: Str = "aaabbé   11'.,)-:$\r\n東\u{301}\u{200d}👩🏽🇫"
 
 // A case's own edges are drawn apart from the text, as a caller's test could put them anywhere.
-pub fn draw_case(edit rng: random.Rng, most_chars: Size) -> Case {
-  chars = alphabet.char_list()
+pub fn draw_case(edit rng: random.Rng, most_chars: Size, more_chars: Str = "") -> Case {
+  chars = (alphabet + more_chars).char_list()
   var text = "", offsets: List<Size> = [0]
   for _ in 0..=rng.below(most_chars) {
     text.push_char(chars[rng.below(chars.size)])

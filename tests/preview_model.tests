@@ -3,17 +3,35 @@ import excerpts { Match, Passage, Span, preview }
 import random
 import ./model { Case, draw_case }
 
-data PreviewCase { case: Case, count: Size, gap: Size }
+data PreviewCase { case: Case, count: Size, gap: Size, blank_lines: List<Span> }
 
-// The texts are long for their limits, or else one passage would usually cover every term.
+// Tries every pair of line feeds.
+fn blank_lines_of(text: Str) -> List<Span> {
+  feeds = List.filled_by(text.size, at => at).filter(at => text[at] == '\n')
+  feeds.flat_map(first => {
+    feeds
+      .filter(last => first < last and text[first + 1..last].bytes.all(byte => " \t\r".has(byte)))
+      .map(last => Span { start: first, end: last + 1 })
+  })
+}
+
+// Whether any of these bytes is part of a blank line.
+fn PreviewCase.meets_blank_line(self, start: Size, end: Size) -> Bool {
+  @blank_lines.any(line => max(line.start, start) < min(line.end, end))
+}
+
+// The texts are long for their limits, or else one passage would usually cover every term. Half
+// of them have enough line feeds to make a few blank lines.
 fn draw_previews(seed: u32) -> List<PreviewCase> {
   var rng = random.new(seed)
-  List.filled_by(20, _ => {
-    drawn = draw_case(edit rng, most_chars: 70)
+  List.filled_by(40, i => {
+    drawn =
+      draw_case(edit rng, most_chars: 70, more_chars: if i < 20 { "" } else { "\n\n\n\n\n\t" })
     limit = rng.below(45)
     context = if rng.chance(0.5) { limit } else { drawn.context }
     count = if rng.chance(0.1) { 99 } else { rng.below(6) }
-    PreviewCase { case: Case { ..drawn, limit, context }, count, gap: rng.below(6) }
+    blank_lines = blank_lines_of(drawn.text)
+    PreviewCase { case: Case { ..drawn, limit, context }, count, gap: rng.below(6), blank_lines }
   })
 }
 
@@ -98,8 +116,10 @@ fn PreviewCase.add_context(self, edit passages: [Modeled]) {
   for i in 0..passages.size {
     core = passages[i].core
     offer = (@case.limit - @length(passages.map(each => each.span))) / (passages.size - i)
-    low = max(core.start - @case.context, passages.get(i - 1)?.span.end else 0)
-    high = min(core.end + @case.context, passages.get(i + 1)?.span.start else @case.text.size)
+    var low = max(core.start - @case.context, passages.get(i - 1)?.span.end else 0)
+    var high = min(core.end + @case.context, passages.get(i + 1)?.span.start else @case.text.size)
+    while @meets_blank_line(low, core.start) { low += 1 }
+    while @meets_blank_line(core.end, high) { high -= 1 }
 
     first_half = core.start - @start_from(max(low, core.start - offer / 2), core.start)
     end = @end_by(min(high, core.end + offer - first_half), core.end)
@@ -146,6 +166,15 @@ test "a preview's passages are whole words, in order, and more than a gap apart"
     for i, span in spans {
       expect span.size() > 0 and drawn.case.edges.has(span.start) and drawn.case.edges.has(span.end)
       expect spans[..i].all(earlier => earlier.end + drawn.gap < span.start)
+    }
+  }
+}
+
+test "context holds no part of a blank line" (seed: u32) {
+  for drawn in draw_previews(seed) {
+    for passage in drawn.previewed() {
+      expect not drawn.meets_blank_line(passage.span.start, passage.core.start)
+      expect not drawn.meets_blank_line(passage.core.end, passage.span.end)
     }
   }
 }

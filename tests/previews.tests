@@ -111,6 +111,32 @@ test "an opening that would be empty gives no passages" {
   expect opening_of(each("Unbelievable", "", "   ", "         "), 5).is_empty()
 }
 
+const letter: Str = "Hi Ann,\n\nYour refund is on its way.\n\nBob\n\n> Where is my money?"
+
+test "context stops at blank lines, so a short paragraph gives a short preview" {
+  expect shown(letter, preview(letter, search(letter, "refund"), 50))
+    == ["9..35 Your [refund] is on its way."]
+}
+
+test "what context can't use at a blank line goes to its other side" {
+  expect shown(letter, preview(letter, search(letter, "way"), 20)) == ["21..35 is on its [way]."]
+}
+
+test "a blank line may have other white space in it, and a single line break parts nothing" {
+  text = "Thanks.\r\n \t\r\nThe refund is\r\non its way.\r\n\r\nBob"
+  expect shown(text, preview(text, search(text, "refund"), 60))
+    == ["13..39 The [refund] is\r\non its way."]
+}
+
+test "context drops leading punctuation at a blank line, as it does at a neighbor" {
+  text = "Well\n\n... and so on"
+  expect shown(text, preview(text, search(text, "so"), 60)) == ["10..19 and [so] on"]
+}
+
+test "the opening runs across blank lines" {
+  expect shown(letter, preview(letter, List<Match<Text>>(), 20)) == ["0..20 Hi Ann,\n\nYour refund"]
+}
+
 test "the largest limit, count and gap don't overflow" {
   most = Size.largest()
   passages = preview(mail, mail_matches(), most, count: each(3, most), gap: each(0, most))
