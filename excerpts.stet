@@ -8,7 +8,7 @@ part proofs/excerpts, proofs/highlights, proofs/order
 
 import ./choosing
 import ./layout
-import ./paragraphs { Paragraphs }
+import ./paragraphs { Paragraphs, meets_blank_line }
 import ./ranking
 import ./span
 import ./surroundings
@@ -212,10 +212,14 @@ pub fn preview<Term: Key + Copy>(
     }
   }
 
-  // The passages are in order, and no mark stands for text that would have fitted in its place.
+  // The passages are in order, and no mark stands for text that would have fitted in its place,
+  // unless that text has a blank line.
   claim if succeeds {
     every j in 0..result.size {
-      every i in 0..j { result[i].span.end + gap < result[j].span.start }
+      every i in 0..j {
+        result[i].span.end + gap < result[j].span.start
+          or meets_blank_line(text, result[i].span.end, result[j].span.start)
+      }
     }
   }
 

@@ -39,13 +39,14 @@ pub fn arrange(
     return if core.size() > 0 { [Extent { span: core, core }] } else { [] }
   }
 
-  var extents = join(cores.map(core => Extent { span: core, core }), gap)
+  var extents = join(cores.map(core => Extent { span: core, core }), paragraphs, gap)
   share_context(text, paragraphs, edit extents, limit, context, gap, is_boundary)
-  join(extents, gap)
+  join(extents, paragraphs, gap)
 }
 
-// Joins neighbors whose text between them is no longer than the mark that would replace it.
-fn join(extents: [Extent], gap: Size) -> List<Extent> {
+// Joins neighbors whose text between them is no longer than the mark that would replace it, and
+// holds no part of a blank line.
+fn join(extents: [Extent], paragraphs: Paragraphs, gap: Size) -> List<Extent> {
   proved require are_spaced(extents, 0)
   claim result.size <= extents.size and are_spaced(result, gap + 1)
   claim length_with_gaps(result, gap) <= length_with_gaps(extents, gap)
@@ -67,7 +68,9 @@ fn join(extents: [Extent], gap: Size) -> List<Extent> {
       any each in joined { each.core.covers(earlier.core) }
     }
 
-    if edit joined.last() is some(last) and extent.span.start - last.span.end <= gap {
+    if edit joined.last() is some(last)
+        and extent.span.start - last.span.end <= gap
+        and paragraphs.is_unbroken(Span { start: last.span.end, end: extent.span.start }) {
       last.span.end = extent.span.end
       last.core.end = extent.core.end
     } else {

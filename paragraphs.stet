@@ -27,3 +27,26 @@ pub fn Paragraphs.around(self, at: Size) -> Span {
   end = if next < @blank_lines.size { @blank_lines[next].start } else { @text_size }
   if at <= end { Span { start, end } } else { Span { start: at, end: at } }
 }
+
+// Whether the span holds no part of a blank line.
+pub fn Paragraphs.is_unbroken(self, span: Span) -> Bool {
+  proved require span.end <= @text_size
+
+  span.end <= @around(span.start).end
+}
+
+// The claims above are written in terms of these definitions.
+
+pub spec fn is_blank_line(text: Str, line: Span) -> Bool {
+  line.start + 2 <= line.end <= text.size
+    and text[line.start] == '\n'
+    and text[line.end - 1] == '\n'
+    and every at in line.start + 1..line.end - 1 { text[at] is ' ' | '\t' | '\r' }
+}
+
+// Whether any byte from `start` up to `end` is part of a blank line.
+pub spec fn meets_blank_line(text: Str, start: Int, end: Int) -> Bool {
+  any line: Span {
+    is_blank_line(text, line) and max(line.start, start) < min(line.end, end)
+  }
+}

@@ -85,6 +85,7 @@ fn PreviewCase.join(self, edit passages: List<Modeled>) {
   for i in reverse 1..max(passages.size, 1) {
     (first, second) = (passages[i - 1], passages[i])
     if second.span.start > first.span.end + @gap { continue }
+    if @meets_blank_line(first.span.end, second.span.start) { continue }
     passages.remove(i)
     passages[i - 1] = Modeled {
       span: Span { start: first.span.start, end: second.span.end },
@@ -160,12 +161,17 @@ test "a preview fits its limit, and shows as many terms as the best single passa
   }
 }
 
-test "a preview's passages are whole words, in order, and more than a gap apart" (seed: u32) {
+test "a preview's passages are whole words, in order, and parted by more than a gap or a blank line" (
+  seed: u32,
+) {
   for drawn in draw_previews(seed) {
     spans = drawn.previewed().map(passage => passage.span)
     for i, span in spans {
       expect span.size() > 0 and drawn.case.edges.has(span.start) and drawn.case.edges.has(span.end)
-      expect spans[..i].all(earlier => earlier.end + drawn.gap < span.start)
+      for earlier in spans[..i] {
+        expect earlier.end + drawn.gap < span.start
+          or drawn.meets_blank_line(earlier.end, span.start)
+      }
     }
   }
 }

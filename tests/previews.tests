@@ -133,6 +133,12 @@ test "context drops leading punctuation at a blank line, as it does at a neighbo
   expect shown(text, preview(text, search(text, "so"), 60)) == ["10..19 and [so] on"]
 }
 
+test "neighbors with a blank line between them aren't joined, however close" {
+  matches = search(letter, "way Bob money")
+  expect shown(letter, preview(letter, matches, 17))
+    == ["31..34 [way]", "37..40 [Bob]", "56..61 [money]"]
+}
+
 test "the opening runs across blank lines" {
   expect shown(letter, preview(letter, List<Match<Text>>(), 20)) == ["0..20 Hi Ann,\n\nYour refund"]
 }
