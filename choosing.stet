@@ -1,32 +1,40 @@
 // Chooses the cores of a preview, which share one limit and each show something new.
+import ./paragraphs { Paragraphs }
 import ./ranking { ending_in, is_snug }
 import ./span { Span, are_apart, are_in_text_order }
 import ./starts { Starts }
-import ./sweep { Hit, Window, best_window, best_window_using, has_term, is_sorted_by_end, terms_in }
+import ./sweep { Hit, Window, best_window_using, has_term, is_sorted_by_end, terms_in }
 
-// Returns up to `count` cores, in the text's order. They fit the limit with a gap between each two.
+// Returns up to `count` cores, in the text's order. They fit the limit with a gap between each two,
+// and hold no part of a blank line. `best` is the best window within the limit, wherever it is.
 pub fn choose_cores(
   hits: [Hit],
   term_count: Size,
-  text_size: Size,
+  paragraphs: Paragraphs,
+  best: Window,
   limit: Size,
   count: Size,
   gap: Size,
 ) -> List<Span> {
   proved require count > 0
   proved require is_sorted_by_end(hits), every hit in hits { hit.term < term_count }
-  proved require every hit in hits { hit.span.start < hit.span.end <= text_size }
+  proved require every hit in hits { hit.span.start < hit.span.end <= paragraphs.text_size }
   claim result.size <= count and are_in_text_order(result)
   claim every core in result { is_snug(core, hits, limit) }
   claim result.sum(core => core.end - core.start + gap) <= limit + gap
   claim every span: Span {
-    if span.size() <= limit {
+    if span.size() <= limit and paragraphs.is_unbroken(span) {
       terms_in(hits, term_count, span) <= terms_in_any(hits, term_count, result)
     }
   }
 
-  single = best_window(hits, term_count, 0, limit) else return []
-  (cores, terms) = choose_one_by_one(hits, term_count, text_size, limit, count, gap)
+  var single = best
+  if not paragraphs.is_unbroken(best.span) {
+    var starts = Starts.new(term_count)
+    single = best_in_paragraphs(edit starts, hits, paragraphs, 0, limit) else return []
+  }
+
+  (cores, terms) = choose_one_by_one(hits, term_count, paragraphs, limit, count, gap)
 
   // Unbroken text reads better, so it wins a tie.
   if single.terms >= terms { [single.span] } else { cores }
@@ -36,13 +44,13 @@ pub fn choose_cores(
 fn choose_one_by_one(
   hits: [Hit],
   term_count: Size,
-  text_size: Size,
+  paragraphs: Paragraphs,
   limit: Size,
   count: Size,
   gap: Size,
 ) -> (List<Span>, Size) {
   proved require is_sorted_by_end(hits), every hit in hits { hit.term < term_count }
-  proved require every hit in hits { hit.span.start < hit.span.end <= text_size }
+  proved require every hit in hits { hit.span.start < hit.span.end <= paragraphs.text_size }
   claim result.0.size <= count and are_in_text_order(result.0)
   claim every core in result.0 { is_snug(core, hits, limit) }
   claim result.0.sum(core => core.end - core.start + gap) <= limit + gap
@@ -50,8 +58,9 @@ fn choose_one_by_one(
 
   var cores = List<Span>(), room = Int(limit), starts = Starts.new(term_count)
 
-  // A hit is fresh while no core overlaps it or covers its term.
-  var fresh = copy hits, is_covered = List.filled(term_count, false)
+  // A hit that's within a paragraph is fresh while no core overlaps it or covers its term.
+  var fresh = hits.filter(hit => paragraphs.is_unbroken(hit.span))
+  var is_covered = List.filled(term_count, false)
   while cores.size < count {
     invariant starts.latest.size == term_count and is_covered.size == term_count
     invariant are_in_text_order(cores) and every each in cores { is_snug(each, hits, limit) }
@@ -72,33 +81,44 @@ fn choose_one_by_one(
     shortest = fresh.min_by(hit => hit.span.size())?.span.size() else break
     if shortest > room { break }
     share = max(room / (count - cores.size), shortest)
-    best = best_between(cores, fresh, edit starts, text_size, share)
+    best = best_between(cores, fresh, edit starts, paragraphs, share)
       else panic("the shortest fresh hit fits the share")
 
     core = best.span
     cores.insert(cores.partition_point(other => other.start < core.start), core)
     room -= core.size() + gap
-    for hit in ending_in(fresh, core) {
-      if core.covers(hit.span) { is_covered[hit.term] = true }
-    }
-
+    mark_terms(edit is_covered, fresh, core)
     fresh.retain(hit => not is_covered[hit.term] and not overlap(core, hit.span))
   }
 
   (cores, is_covered.count(each => each))
 }
 
-// Returns the best window that overlaps none of the cores. No hit is swept twice.
+// Returns the number of distinct terms that have a hit wholly inside one of the spans.
+pub fn count_terms(hits: [Hit], term_count: Size, spans: [Span]) -> Size {
+  var is_covered = List.filled(term_count, false)
+  for span in spans { mark_terms(edit is_covered, hits, span) }
+  is_covered.count(each => each)
+}
+
+fn mark_terms(edit is_covered: [Bool], hits: [Hit], span: Span) {
+  for hit in ending_in(hits, span) {
+    if span.covers(hit.span) { is_covered[hit.term] = true }
+  }
+}
+
+// Returns the best window that overlaps no core and no blank line. No hit is swept twice.
 fn best_between(
   cores: [Span],
   hits: [Hit],
   edit starts: Starts,
-  text_size: Size,
+  paragraphs: Paragraphs,
   limit: Size,
 ) -> Window? {
   proved require is_sorted_by_end(hits), every hit in hits { hit.term < starts.latest.size }
-  proved require every hit in hits { hit.span.start < hit.span.end <= text_size }
-  proved require are_in_text_order(cores), every core in cores { core.end <= text_size }
+  proved require every hit in hits { hit.span.start < hit.span.end <= paragraphs.text_size }
+  proved require every hit in hits { paragraphs.is_unbroken(hit.span) }
+  proved require are_in_text_order(cores), every core in cores { core.end <= paragraphs.text_size }
   claim starts.latest.size == old starts.latest.size
   claim if result is some(best) { is_snug(best.span, hits, limit) }
   claim if result is some(best) {
@@ -123,13 +143,34 @@ fn best_between(
 
     stretch = Span {
       start: if next > 0 { cores[next - 1].end } else { 0 },
-      end: if next < cores.size { cores[next].start } else { text_size },
+      end: if next < cores.size { cores[next].start } else { paragraphs.text_size },
     }
 
     swept = ending_in(hits, stretch)
-    found = best_window_using(edit starts, swept, stretch.start, limit)
-    proof sweep.finds_what_fits(found, swept, starts.latest.size, stretch.start, limit)
+    found = best_in_paragraphs(edit starts, swept, paragraphs, stretch.start, limit)
     if found is some(window) and (best is not some(other) or window.beats(other)) { best = window }
+  }
+
+  best
+}
+
+// Returns the best window that starts at `from` or later, and holds no part of a blank line. The
+// hits lead from one paragraph to the next, so a paragraph that has none costs nothing.
+fn best_in_paragraphs(
+  edit starts: Starts,
+  hits: [Hit],
+  paragraphs: Paragraphs,
+  from: Size,
+  limit: Size,
+) -> Window? {
+  var best: Window? = none, done = 0
+  while done < hits.size {
+    rest = hits[done..]
+    paragraph = paragraphs.around(rest[0].span.end)
+    swept = rest[..rest.find_where(hit => hit.span.end > paragraph.end) else rest.size]
+    found = best_window_using(edit starts, swept, max(from, paragraph.start), limit)
+    if found is some(window) and (best is not some(other) or window.beats(other)) { best = window }
+    done += swept.size
   }
 
   best

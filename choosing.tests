@@ -4,7 +4,10 @@ fn chosen(ranges: [(Size, Size)], limit: Size, count: Size) -> List<(Size, Size)
     Hit { term, span: Span { start: ranges[term].0, end: ranges[term].1 } }
   })
 
-  choose_cores(hits, hits.size, 100, limit, count, 0).map(core => (core.start, core.end))
+  best = sweep.best_window(hits, hits.size, 0, limit) else return []
+  paragraphs = Paragraphs.new("a".repeat(100))
+  choose_cores(hits, hits.size, paragraphs, best, limit, count, 0)
+    .map(core => (core.start, core.end))
 }
 
 test "a later core doesn't reach across an earlier one, though its share would allow it" {

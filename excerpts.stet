@@ -7,8 +7,8 @@ pub module
 part proofs/excerpts, proofs/highlights, proofs/order
 
 import ./choosing
-import ./layout
-import ./paragraphs { Paragraphs, meets_blank_line }
+import ./paragraphs { meets_blank_line }
+import ./previewing
 import ./ranking
 import ./span
 import ./surroundings
@@ -183,6 +183,9 @@ pub fn pick<Term: Key + Copy>(
 // default only the limit holds that back. Neighbors with no more than `gap` bytes between them
 // become one passage.
 //
+// Context and joining stop at blank lines. So do the cores, unless the preview would then show
+// fewer terms than `pick`'s first passage. In that case it has just that passage's core.
+//
 // Matches and `is_boundary` are treated as they are by `pick`. If no match fits the limit, the
 // preview is the text's opening.
 pub fn preview<Term: Key + Copy>(
@@ -258,15 +261,14 @@ pub fn preview<Term: Key + Copy>(
   if count == 0 { return [] }
 
   (hits, terms) = widened_hits(text, matches, is_boundary)
-  cores = choosing.choose_cores(hits, terms.size, text.size, limit, count, gap)
-  extents = layout.arrange(text, Paragraphs.new(text), cores, limit, context, gap, is_boundary)
+  extents = previewing.place(text, hits, terms.size, limit, count, context, gap, is_boundary)
   passages = extents.map(extent => passage_at(extent.span, extent.core, hits, terms))
-  prove every core in cores { is_whole_words(text, core, is_boundary) }
   prove every i, extent in extents {
     passages[i].span == extent.span and passages[i].core == extent.core
   }
 
-  proof shown_terms_carry_over(text, matches, passages, cores, hits, terms, is_boundary)
+  spec spans = extents.map(extent => extent.span)
+  proof shown_terms_carry_over(text, matches, passages, spans, hits, terms, is_boundary)
   prove every passage in passages {
     are_terms_in(passage.terms, matches, passage.span)
       and is_highlighted(text, matches, passage, is_boundary)

@@ -8,7 +8,6 @@ import ./widening { is_whole_characters, is_whole_words }
 pub data Extent { span: Span, core: Span }
 
 // Returns the passages for these cores, which have to be in the text's order and fit the limit.
-// With no cores, it returns the text's opening.
 pub fn arrange(
   text: Str,
   paragraphs: Paragraphs,
@@ -21,7 +20,7 @@ pub fn arrange(
   proved require are_in_text_order(cores)
   proved require every core in cores { core.start < core.end and is_whole_characters(text, core) }
   proved require cores.sum(core => core.end - core.start + gap) <= limit + gap
-  claim result.size <= max(cores.size, 1) and length_with_gaps(result, gap) <= limit + gap
+  claim result.size <= cores.size and length_with_gaps(result, gap) <= limit + gap
   claim are_spaced(result, gap + 1) and every extent in result { adds_at_most(extent, context) }
   claim every core in cores {
     any extent in result { extent.core.covers(core) }
@@ -32,11 +31,6 @@ pub fn arrange(
       is_whole_words(text, extent.span, is_boundary)
         and is_whole_words(text, extent.core, is_boundary)
     }
-  }
-
-  if cores.is_empty() {
-    core = surroundings.opening(text, limit, is_boundary)
-    return if core.size() > 0 { [Extent { span: core, core }] } else { [] }
   }
 
   var extents = join(cores.map(core => Extent { span: core, core }), paragraphs, gap)

@@ -2,7 +2,7 @@
 import ./span { Span }
 
 // Two blank lines in a row share the line feed between them.
-pub type Paragraphs { text_size: Size, blank_lines: List<Span> }
+pub type Paragraphs { pub readonly text_size: Size, blank_lines: List<Span> }
 
 const padding = ascii_set(" \t\r")
 

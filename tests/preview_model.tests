@@ -53,7 +53,7 @@ fn PreviewCase.length(self, spans: [Span]) -> Int {
 }
 
 fn PreviewCase.model_cores(self) -> List<Span> {
-  windows = @case.windows()
+  windows = @case.windows().filter(window => not @meets_blank_line(window.start, window.end))
   var cores = List<Span>()
   while cores.size < @count {
     room = @case.limit - cores.sum(core => core.size() + @gap)
@@ -129,19 +129,27 @@ fn PreviewCase.add_context(self, edit passages: [Modeled]) {
   }
 }
 
-fn PreviewCase.model(self) -> List<Modeled> {
-  var passages = @model_cores().map(core => Modeled { span: core, core })
-  if passages.is_empty() and @count > 0 {
-    spaces = @case.text.size - @case.text.trim_start().size
-    start = if @case.edges.has(spaces) { spaces } else { 0 }
-    opening = Span { start, end: @end_by(start + @case.limit, start) }
-    if opening.size() > 0 { return [Modeled { span: opening, core: opening }] }
-  }
-
+fn PreviewCase.arranged(self, cores: [Span]) -> List<Modeled> {
+  var passages = cores.map(core => Modeled { span: core, core })
   @join(edit passages)
   @add_context(edit passages)
   @join(edit passages)
   passages
+}
+
+fn PreviewCase.model(self) -> List<Modeled> {
+  if @count == 0 { return [] }
+  windows = @case.windows()
+  best = windows.first() else {
+    spaces = @case.text.size - @case.text.trim_start().size
+    start = if @case.edges.has(spaces) { spaces } else { 0 }
+    opening = Span { start, end: @end_by(start + @case.limit, start) }
+    return if opening.size() > 0 { [Modeled { span: opening, core: opening }] } else { [] }
+  }
+
+  passages = @arranged(@model_cores())
+  shown = @terms_in(passages.map(each => each.span))
+  if shown < @terms_in([best]) { @arranged([best]) } else { passages }
 }
 
 test "a preview is what following its rules by hand gives" (seed: u32) {
@@ -181,6 +189,23 @@ test "context holds no part of a blank line" (seed: u32) {
     for passage in drawn.previewed() {
       expect not drawn.meets_blank_line(passage.span.start, passage.core.start)
       expect not drawn.meets_blank_line(passage.core.end, passage.span.end)
+    }
+  }
+}
+
+test "a core crosses a blank line only to show more terms than any one paragraph could" (
+  seed: u32,
+) {
+  for drawn in draw_previews(seed) {
+    passages = drawn.previewed()
+    for passage in passages {
+      core = passage.core
+      if passage.terms.is_empty() or not drawn.meets_blank_line(core.start, core.end) { continue }
+      expect passages.size == 1 and core == drawn.case.picked(1)[0].core
+      for other in drawn.case.windows() {
+        expect drawn.meets_blank_line(other.start, other.end)
+          or drawn.terms_in([other]) < passage.terms.size
+      }
     }
   }
 }

@@ -1,4 +1,4 @@
-import excerpts { BadMatch, Match, Passage, Span, preview }
+import excerpts { BadMatch, Match, Passage, Span, pick, preview }
 import text_search
 
 fn search(text: Str, query: Str) -> List<Match<Text>> {
@@ -137,6 +137,65 @@ test "neighbors with a blank line between them aren't joined, however close" {
   matches = search(letter, "way Bob money")
   expect shown(letter, preview(letter, matches, 17))
     == ["31..34 [way]", "37..40 [Bob]", "56..61 [money]"]
+}
+
+test "a core doesn't cross a blank line, and the gap in its place counts as usual" {
+  matches = search(letter, "way Bob")
+  expect shown(letter, preview(letter, matches, 40)) == ["21..35 is on its [way].", "37..40 [Bob]"]
+  expect shown(letter, preview(letter, matches, 40, context: 0)) == ["31..34 [way]", "37..40 [Bob]"]
+}
+
+const clauses: Str = "We waive the fee.\n\nInterest is due monthly, and so is the fee."
+
+fn clause_matches() -> List<Match<Text>> { search(clauses, "fee Interest") }
+
+test "the passage that's used in place of the cores is the best within a paragraph" {
+  passages = preview(clauses, clause_matches(), 50)
+  expect shown(clauses, passages) == ["19..62 [Interest] is due monthly, and so is the [fee]."]
+  expect passages[0].core == Span { start: 19, end: 61 }
+}
+
+test "two paragraphs get a passage each, though pick still runs them together" {
+  expect shown(clauses, preview(clauses, clause_matches(), 30))
+    == ["9..17 the [fee].", "19..34 [Interest] is due"]
+
+  expect shown(clauses, pick(clauses, clause_matches(), 30)) == ["13..27 [fee].\n\n[Interest]"]
+}
+
+test "a core crosses a blank line if the preview would otherwise show fewer terms" {
+  expect shown(clauses, preview(clauses, clause_matches(), 30, count: 1))
+    == ["9..34 the [fee].\n\n[Interest] is due"]
+
+  // There's no room for "way" and "Bob" with this gap between them.
+  expect shown(letter, preview(letter, search(letter, "way Bob"), 9, gap: 4))
+    == ["31..40 [way].\n\n[Bob]"]
+}
+
+test "no core crosses a blank line for a term that context brings in" {
+  text = "pay now\n\n1 2 invoices"
+  passages = preview(text, search(text, "pay now 1 2 invoices"), 22, count: 2)
+  expect shown(text, passages) == ["0..7 [pay] [now]", "9..21 [1] [2] [invoices]"]
+  expect passages[1].core == Span { start: 9, end: 12 }
+}
+
+test "context stops at the other blank lines when a core crosses one" {
+  expect shown(letter, preview(letter, search(letter, "way Bob"), 99, count: 1))
+    == ["9..40 Your refund is on its [way].\n\n[Bob]"]
+}
+
+test "a match that crosses a blank line is shown only if its term would be lost" {
+  across = Match<Text> { term: "fee", start: 13, end: 27 }
+  expect shown(clauses, preview(clauses, [across], 14)) == ["13..27 [fee.\n\nInterest]"]
+  expect shown(clauses, preview(clauses, [across, Match { term: "fee", start: 58, end: 61 }], 14))
+    == ["48..62 so is the [fee]."]
+}
+
+test "a match isn't lost because the caller's words run across a blank line" {
+  passages = preview(letter, search(letter, "Your"), 12, is_boundary: (text, at) => {
+    text[at] == ' ' or text[at - 1] == ' '
+  })
+
+  expect shown(letter, passages) == ["3..13 [Ann,\n\nYour]"]
 }
 
 test "the opening runs across blank lines" {
