@@ -29,6 +29,23 @@ fn main() {
   // This would take many minutes if each stretch between two cores cost as much as a whole sweep.
   time("a core for each term", text, spaced(5000, sentence.size, terms: 5000), 20_000, size)
 
+  // Each paragraph is as long as the sentence, so the same matches serve.
+  parted = "I went there and returned.\n\n".repeat(size)
+  time("a paragraph for each match", parted, few, 80, 3)
+
+  // This would take many times as long if each core had to visit the paragraphs with no match.
+  time(
+    "5000 cores among paragraphs",
+    parted,
+    spaced(5000, sentence.size, terms: 5000),
+    20_000,
+    size,
+  )
+
+  // Every match is part of a blank line, whether that's one long one or a million short ones.
+  time("one blank line", "\n" + " ".repeat(size) + "\n", spaced(size, 1, terms: 3), 100, 3)
+  time("line feeds", "\n".repeat(size), spaced(size, 1, terms: 3), 100, 3)
+
   time("list", "1,".repeat(size / 2), spaced(size / 2, 2, terms: 3), size, 3)
   time("hyphens", "a-".repeat(size / 2), spaced(size / 2, 2, terms: 3), size, 3)
   time("one word", "a".repeat(size), spaced(size, 1, terms: 3), size - 1, 3)

@@ -1,5 +1,5 @@
 #!/bin/sh
-# Runs the benchmark of previews, which takes about ten seconds. If choosing a core cost a sweep for
+# Runs the benchmark of previews, which takes about fifteen seconds. If choosing a core cost a sweep for
 # each earlier core, it would run out of time.
 set -e
 mkdir -p tmp
@@ -11,6 +11,10 @@ diff tmp/preview_counts.txt - <<END
 distinct terms: 3 passages
 distinct terms: 100 passages
 a core for each term: 5000 passages
+a paragraph for each match: 3 passages
+5000 cores among paragraphs: 5000 passages
+one blank line: 1 passages
+line feeds: 1 passages
 list: 1 passages
 hyphens: 1 passages
 one word: 0 passages
