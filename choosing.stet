@@ -1,4 +1,6 @@
 // Chooses the cores of a preview, which share one limit and each show something new.
+part proofs/choosing
+
 import ./paragraphs { Paragraphs }
 import ./ranking { ending_in, is_snug }
 import ./span { Span, are_apart, are_in_text_order }
@@ -19,11 +21,15 @@ pub fn choose_cores(
   proved require count > 0
   proved require is_sorted_by_end(hits), every hit in hits { hit.term < term_count }
   proved require every hit in hits { hit.span.start < hit.span.end <= paragraphs.text_size }
+  proved require is_snug(best.span, hits, limit),
+    best.terms == terms_in(hits, term_count, best.span)
+  proved require sweep.is_unbeaten(best, hits, term_count, 0, limit)
   claim result.size <= count and are_in_text_order(result)
+  claim every core in result { paragraphs.is_clear(core.start, core.end) }
   claim every core in result { is_snug(core, hits, limit) }
   claim result.sum(core => core.end - core.start + gap) <= limit + gap
   claim every span: Span {
-    if span.size() <= limit and paragraphs.is_unbroken(span) {
+    if span.size() <= limit and is_in_paragraph(span, paragraphs) {
       terms_in(hits, term_count, span) <= terms_in_any(hits, term_count, result)
     }
   }
@@ -53,6 +59,7 @@ fn choose_one_by_one(
   proved require every hit in hits { hit.span.start < hit.span.end <= paragraphs.text_size }
   claim result.0.size <= count and are_in_text_order(result.0)
   claim every core in result.0 { is_snug(core, hits, limit) }
+  claim every core in result.0 { paragraphs.is_clear(core.start, core.end) }
   claim result.0.sum(core => core.end - core.start + gap) <= limit + gap
   claim result.1 <= terms_in_any(hits, term_count, result.0)
 
@@ -64,6 +71,8 @@ fn choose_one_by_one(
   while cores.size < count {
     invariant starts.latest.size == term_count and is_covered.size == term_count
     invariant are_in_text_order(cores) and every each in cores { is_snug(each, hits, limit) }
+    invariant every each in cores { paragraphs.is_clear(each.start, each.end) }
+    invariant every hit in fresh { paragraphs.is_clear(hit.span.start, hit.span.end) }
     invariant -gap <= room <= limit
     invariant room == limit - cores.sum(each => each.end - each.start + gap)
     invariant is_sorted_by_end(fresh) and every hit in fresh { hits.has(hit) }
@@ -96,12 +105,31 @@ fn choose_one_by_one(
 
 // Returns the number of distinct terms that have a hit wholly inside one of the spans.
 pub fn count_terms(hits: [Hit], term_count: Size, spans: [Span]) -> Size {
+  proved require is_sorted_by_end(hits), every hit in hits { hit.term < term_count }
+  proved require every hit in hits { hit.span.start < hit.span.end }
+  claim result == terms_in_any(hits, term_count, spans)
+
   var is_covered = List.filled(term_count, false)
-  for span in spans { mark_terms(edit is_covered, hits, span) }
+  for done, span in spans {
+    invariant is_covered.size == term_count
+    invariant every term in 0..term_count {
+      is_covered[term] == any each in spans[..done] { has_term(hits, term, each) }
+    }
+
+    mark_terms(edit is_covered, hits, span)
+  }
+
   is_covered.count(each => each)
 }
 
 fn mark_terms(edit is_covered: [Bool], hits: [Hit], span: Span) {
+  proved require is_sorted_by_end(hits), every hit in hits { hit.term < is_covered.size }
+  proved require every hit in hits { hit.span.start < hit.span.end }
+  claim is_covered.size == old is_covered.size
+  claim every term in 0..is_covered.size {
+    is_covered[term] == ((old is_covered)[term] or has_term(hits, term, span))
+  }
+
   for hit in ending_in(hits, span) {
     if span.covers(hit.span) { is_covered[hit.term] = true }
   }
@@ -117,10 +145,11 @@ fn best_between(
 ) -> Window? {
   proved require is_sorted_by_end(hits), every hit in hits { hit.term < starts.latest.size }
   proved require every hit in hits { hit.span.start < hit.span.end <= paragraphs.text_size }
-  proved require every hit in hits { paragraphs.is_unbroken(hit.span) }
+  proved require every hit in hits { paragraphs.is_clear(hit.span.start, hit.span.end) }
   proved require are_in_text_order(cores), every core in cores { core.end <= paragraphs.text_size }
   claim starts.latest.size == old starts.latest.size
   claim if result is some(best) { is_snug(best.span, hits, limit) }
+  claim if result is some(best) { paragraphs.is_clear(best.span.start, best.span.end) }
   claim if result is some(best) {
     every core in cores { are_apart(core, best.span) }
   }
@@ -163,12 +192,61 @@ fn best_in_paragraphs(
   from: Size,
   limit: Size,
 ) -> Window? {
+  spec term_count = old starts.latest.size
+
+  proved require is_sorted_by_end(hits), every hit in hits { hit.term < starts.latest.size }
+  proved require every hit in hits { hit.span.start < hit.span.end <= paragraphs.text_size }
+  claim starts.latest.size == term_count
+  claim if result is some(best) { from <= best.span.start and is_snug(best.span, hits, limit) }
+  claim if result is some(best) { paragraphs.is_clear(best.span.start, best.span.end) }
+  claim if result is some(best) { best.terms <= terms_in(hits, term_count, best.span) }
+  claim every span: Span {
+    if sweep.fits(span, from, limit) and is_in_paragraph(span, paragraphs) {
+      terms_in(hits, term_count, span) <= (result?.terms else 0)
+    }
+  }
+
+  claim every hit in hits {
+    if sweep.fits(hit.span, from, limit) and is_in_paragraph(hit.span, paragraphs) {
+      result is not none
+    }
+  }
+
   var best: Window? = none, done = 0
   while done < hits.size {
+    decreases hits.size - done
+    invariant starts.latest.size == term_count and 0 <= done <= hits.size
+    invariant if best is some(found) {
+      from <= found.span.start
+        and is_snug(found.span, hits, limit)
+        and paragraphs.is_clear(found.span.start, found.span.end)
+        and found.terms <= terms_in(hits, term_count, found.span)
+    }
+
+    invariant every span: Span {
+      if sweep.fits(span, from, limit)
+          and is_in_paragraph(span, paragraphs)
+          and any hit in hits[..done] { span.covers(hit.span) } {
+        best is some(found) and terms_in(hits, term_count, span) <= found.terms
+      }
+    }
+
     rest = hits[done..]
     paragraph = paragraphs.around(rest[0].span.end)
     swept = rest[..rest.find_where(hit => hit.span.end > paragraph.end) else rest.size]
     found = best_window_using(edit starts, swept, max(from, paragraph.start), limit)
+    prove every span: Span {
+      if sweep.fits(span, from, limit)
+          and is_in_paragraph(span, paragraphs)
+          and (any hit in swept { span.covers(hit.span) })
+          and not any hit in hits[..done] { span.covers(hit.span) } {
+        found is some(window) and terms_in(hits, term_count, span) <= window.terms
+      }
+    } by {
+      prove paragraph.covers(span)
+      sweeping_a_paragraph(found, paragraph, hits, swept, term_count, from, limit, span)
+    }
+
     if found is some(window) and (best is not some(other) or window.beats(other)) { best = window }
     done += swept.size
   }
@@ -177,6 +255,10 @@ fn best_in_paragraphs(
 }
 
 fn overlap(a: Span, b: Span) -> Bool { a.start < b.end and b.start < a.end }
+
+pub spec fn is_in_paragraph(span: Span, paragraphs: Paragraphs) -> Bool {
+  span.end <= paragraphs.text_size and paragraphs.is_clear(span.start, span.end)
+}
 
 // The number of distinct terms that have a hit wholly inside one of the spans.
 pub spec fn terms_in_any(hits: [Hit], term_count: Int, spans: [Span]) -> Int {

@@ -226,6 +226,24 @@ pub fn preview<Term: Key + Copy>(
     }
   }
 
+  // Context never brings in any part of a blank line.
+  claim if succeeds {
+    every passage in result {
+      not meets_blank_line(text, passage.span.start, passage.core.start)
+        and not meets_blank_line(text, passage.core.end, passage.span.end)
+    }
+  }
+
+  // Nor does joining. A core that holds one is the only core, and is there for its terms, unless
+  // there are none to show.
+  claim if succeeds {
+    every passage in result {
+      if meets_blank_line(text, passage.core.start, passage.core.end) {
+        result.size == 1 and is_worth_crossing(text, matches, passage.core, limit, is_boundary)
+      }
+    }
+  }
+
   claim if succeeds {
     every passage in result {
       passage.core.size() > 0 and passage.span.covers(passage.core)
@@ -572,6 +590,26 @@ spec fn is_no_worse<Term: Key + Copy>(matches: [Match<Term>], best: Span, other:
   if terms != other_terms { return terms > other_terms }
   if best.size() != other.size() { return best.size() < other.size() }
   best.start <= other.start
+}
+
+// Whether the core is no worse than any window that covers a term, and covers more terms than each
+// of those that holds no part of a blank line.
+spec fn is_worth_crossing<Term: Key + Copy>(
+  text: Str,
+  matches: [Match<Term>],
+  core: Span,
+  limit: Size,
+  is_boundary: fn(Str, Size) -> Bool,
+) -> Bool {
+  every other: Span {
+    if is_whole_words(text, other, is_boundary)
+        and other.size() <= limit
+        and terms_covered(matches, other) > 0 {
+      is_no_worse(matches, core, other)
+        and (meets_blank_line(text, other.start, other.end)
+          or terms_covered(matches, other) < terms_covered(matches, core))
+    }
+  }
 }
 
 spec fn highlights_among<Term: Key + Copy>(pieces: [Piece<Term>]) -> [Highlight<Term>] {

@@ -17,11 +17,20 @@ pub fn arrange(
   gap: Size,
   is_boundary: fn(Str, Size) -> Bool,
 ) -> List<Extent> {
-  proved require are_in_text_order(cores)
+  proved require are_in_text_order(cores), paragraphs.text_size == text.size
   proved require every core in cores { core.start < core.end and is_whole_characters(text, core) }
   proved require cores.sum(core => core.end - core.start + gap) <= limit + gap
   claim result.size <= cores.size and length_with_gaps(result, gap) <= limit + gap
-  claim are_spaced(result, gap + 1) and every extent in result { adds_at_most(extent, context) }
+  claim are_in_order(result) and are_parted(result, paragraphs, gap)
+  claim every extent in result {
+    adds_at_most(extent, context) and has_clear_context(extent, paragraphs)
+  }
+
+  claim if every core in cores { paragraphs.is_clear(core.start, core.end) } {
+    every extent in result { paragraphs.is_clear(extent.core.start, extent.core.end) }
+  }
+
+  claim if cores.size == 1 { result.size == 1 and result[0].core == cores[0] }
   claim every core in cores {
     any extent in result { extent.core.covers(core) }
   }
@@ -41,8 +50,10 @@ pub fn arrange(
 // Joins neighbors whose text between them is no longer than the mark that would replace it, and
 // holds no part of a blank line.
 fn join(extents: [Extent], paragraphs: Paragraphs, gap: Size) -> List<Extent> {
-  proved require are_spaced(extents, 0)
-  claim result.size <= extents.size and are_spaced(result, gap + 1)
+  proved require are_in_order(extents)
+  proved require every extent in extents { extent.span.end <= paragraphs.text_size }
+  claim result.size <= extents.size and are_in_order(result) and are_parted(result, paragraphs, gap)
+  claim if are_clear(extents, paragraphs) { are_clear(result, paragraphs) }
   claim length_with_gaps(result, gap) <= length_with_gaps(extents, gap)
   claim every extent in extents {
     any each in result { each.core.covers(extent.core) }
@@ -52,7 +63,8 @@ fn join(extents: [Extent], paragraphs: Paragraphs, gap: Size) -> List<Extent> {
 
   var joined = List<Extent>()
   for done, extent in extents {
-    invariant joined.size <= done and are_spaced(joined, gap + 1)
+    invariant joined.size <= done and are_in_order(joined) and are_parted(joined, paragraphs, gap)
+    invariant if are_clear(extents, paragraphs) { are_clear(joined, paragraphs) }
     invariant if done > 0 {
       joined.size > 0 and joined[joined.size - 1].span.end == extents[done - 1].span.end
     }
@@ -86,10 +98,15 @@ fn share_context(
   gap: Size,
   is_boundary: fn(Str, Size) -> Bool,
 ) {
-  proved require are_spaced(extents, 0), length_with_gaps(extents, gap) <= limit + gap
+  proved require are_in_order(extents), length_with_gaps(extents, gap) <= limit + gap
   proved require every extent in extents { is_whole_characters(text, extent.span) }
   proved require every extent in extents { extent.span == extent.core }
-  claim are_spaced(extents, 0) and length_with_gaps(extents, gap) <= limit + gap
+  proved require paragraphs.text_size == text.size
+  claim every each in extents {
+    each.span.end <= text.size and has_clear_context(each, paragraphs)
+  }
+
+  claim are_in_order(extents) and length_with_gaps(extents, gap) <= limit + gap
   claim extents.size == old extents.size and every each in extents { adds_at_most(each, context) }
   claim every i, given in old extents { extents[i].core == given.core }
   claim every i, given in old extents {
@@ -102,7 +119,7 @@ fn share_context(
   var unused = limit + gap - extents.sum(extent => extent.span.size() + gap)
   for i in 0..extents.size {
     invariant 0 <= unused == limit + gap - length_with_gaps(extents, gap)
-    invariant are_spaced(extents, 0)
+    invariant are_in_order(extents)
     invariant every j in i..extents.size { extents[j] == (old extents)[j] }
 
     before = extents[i].span
@@ -126,14 +143,33 @@ pub spec fn length_with_gaps(extents: [Extent], gap: Int) -> Int {
   extents.sum(extent => extent.span.end - extent.span.start + gap)
 }
 
-// Whether each passage holds a core that isn't empty, and they're in order, at least `least` apart.
-pub spec fn are_spaced(extents: [Extent], least: Int) -> Bool {
+// Whether each passage holds a core that isn't empty, and they're in order.
+pub spec fn are_in_order(extents: [Extent]) -> Bool {
   (every each in extents {
     each.span.start <= each.core.start < each.core.end <= each.span.end
   })
     and every j in 0..extents.size {
-      every i in 0..j { extents[i].span.end + least <= extents[j].span.start }
+      every i in 0..j { extents[i].span.end <= extents[j].span.start }
     }
+}
+
+// Whether each two passages have more than a gap between them, or else part of a blank line.
+pub spec fn are_parted(extents: [Extent], paragraphs: Paragraphs, gap: Int) -> Bool {
+  every j in 0..extents.size {
+    every i in 0..j {
+      extents[i].span.end + gap < extents[j].span.start
+        or not paragraphs.is_clear(extents[i].span.end, extents[j].span.start)
+    }
+  }
+}
+
+spec fn are_clear(extents: [Extent], paragraphs: Paragraphs) -> Bool {
+  every each in extents { paragraphs.is_clear(each.span.start, each.span.end) }
+}
+
+pub spec fn has_clear_context(extent: Extent, paragraphs: Paragraphs) -> Bool {
+  paragraphs.is_clear(extent.span.start, extent.core.start)
+    and paragraphs.is_clear(extent.core.end, extent.span.end)
 }
 
 pub spec fn adds_at_most(extent: Extent, context: Int) -> Bool {

@@ -1,9 +1,11 @@
 // Decides where a preview's passages are.
-import ./choosing
-import ./layout { Extent }
-import ./paragraphs { Paragraphs }
+import ./choosing { terms_in_any }
+import ./layout { Extent, adds_at_most, are_in_order, length_with_gaps }
+import ./paragraphs { Paragraphs, meets_blank_line }
+import ./span { Span }
 import ./surroundings
-import ./sweep { Hit, best_window }
+import ./sweep { Hit, Window, best_window, is_sorted_by_end, is_unbeaten, terms_in }
+import ./widening { is_whole_characters, is_whole_words }
 
 // Returns up to `count` passages in the text's order, or the text's opening if no hit fits.
 pub fn place(
@@ -16,6 +18,44 @@ pub fn place(
   gap: Size,
   is_boundary: fn(Str, Size) -> Bool,
 ) -> List<Extent> {
+  proved require count > 0
+  proved require is_sorted_by_end(hits), every hit in hits { hit.term < term_count }
+  proved require every hit in hits { hit.span.start < hit.span.end <= text.size }
+  proved require every hit in hits { is_whole_characters(text, hit.span) }
+  claim result.size <= count and length_with_gaps(result, gap) <= limit + gap
+  claim are_in_order(result) and every extent in result { adds_at_most(extent, context) }
+  claim every j in 0..result.size {
+    every i in 0..j {
+      result[i].span.end + gap < result[j].span.start
+        or meets_blank_line(text, result[i].span.end, result[j].span.start)
+    }
+  }
+
+  claim if every hit in hits { is_whole_words(text, hit.span, is_boundary) } {
+    every extent in result {
+      is_whole_words(text, extent.span, is_boundary)
+        and is_whole_words(text, extent.core, is_boundary)
+    }
+  }
+
+  claim every other: Span {
+    if other.size() <= limit {
+      terms_in(hits, term_count, other)
+        <= terms_in_any(hits, term_count, result.map(extent => extent.span))
+    }
+  }
+
+  claim every extent in result {
+    not meets_blank_line(text, extent.span.start, extent.core.start)
+      and not meets_blank_line(text, extent.core.end, extent.span.end)
+  }
+
+  claim every extent in result {
+    if meets_blank_line(text, extent.core.start, extent.core.end) {
+      result.size == 1 and may_cross(text, extent.core, hits, term_count, limit)
+    }
+  }
+
   best = best_window(hits, term_count, 0, limit) else {
     core = surroundings.opening(text, limit, is_boundary)
     return if core.size() > 0 { [Extent { span: core, core }] } else { [] }
@@ -25,10 +65,36 @@ pub fn place(
   cores = choosing.choose_cores(hits, term_count, paragraphs, best, limit, count, gap)
   extents = layout.arrange(text, paragraphs, cores, limit, context, gap, is_boundary)
   spans = extents.map(extent => extent.span)
+  proof choosing.growing_keeps_terms(hits, term_count, cores, spans)
   if choosing.count_terms(hits, term_count, spans) >= best.terms { return extents }
 
   // A preview never shows fewer terms than the best single passage, even if that one crosses a
   // blank line. The terms are counted last because context may bring in the ones that the cores
   // lack.
-  layout.arrange(text, paragraphs, [best.span], limit, context, gap, is_boundary)
+  crossing = layout.arrange(text, paragraphs, [best.span], limit, context, gap, is_boundary)
+  proof choosing.growing_keeps_terms(
+    hits,
+    term_count,
+    [best.span],
+    crossing.map(extent => extent.span),
+  )
+  crossing
+}
+
+// Whether the core is the best window, and covers more terms than any that has no part of a blank
+// line. That's also true of the opening, when no window covers a term.
+pub spec fn may_cross(text: Str, core: Span, hits: [Hit], term_count: Int, limit: Int) -> Bool {
+  every other: Span {
+    if other.size() <= limit and other.end <= text.size and terms_in(hits, term_count, other) > 0 {
+      outranks(core, terms_in(hits, term_count, core), other, terms_in(hits, term_count, other))
+        and (meets_blank_line(text, other.start, other.end)
+          or terms_in(hits, term_count, other) < terms_in(hits, term_count, core))
+    }
+  }
+}
+
+spec fn outranks(core: Span, terms: Int, other: Span, other_terms: Int) -> Bool {
+  if terms != other_terms { return terms > other_terms }
+  if core.size() != other.size() { return core.size() < other.size() }
+  core.start <= other.start
 }
