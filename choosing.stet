@@ -69,10 +69,7 @@ fn choose_one_by_one(
   var fresh = hits.filter(hit => paragraphs.is_unbroken(hit.span))
   var is_covered = List.filled(term_count, false)
   while cores.size < count {
-    invariant starts.latest.size == term_count and is_covered.size == term_count
     invariant are_in_text_order(cores) and every each in cores { is_snug(each, hits, limit) }
-    invariant every each in cores { paragraphs.is_clear(each.start, each.end) }
-    invariant every hit in fresh { paragraphs.is_clear(hit.span.start, hit.span.end) }
     invariant -gap <= room <= limit
     invariant room == limit - cores.sum(each => each.end - each.start + gap)
     invariant is_sorted_by_end(fresh) and every hit in fresh { hits.has(hit) }
@@ -111,7 +108,6 @@ pub fn count_terms(hits: [Hit], term_count: Size, spans: [Span]) -> Size {
 
   var is_covered = List.filled(term_count, false)
   for done, span in spans {
-    invariant is_covered.size == term_count
     invariant every term in 0..term_count {
       is_covered[term] == any each in spans[..done] { has_term(hits, term, each) }
     }

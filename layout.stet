@@ -63,16 +63,10 @@ fn join(extents: [Extent], paragraphs: Paragraphs, gap: Size) -> List<Extent> {
 
   var joined = List<Extent>()
   for done, extent in extents {
-    invariant joined.size <= done and are_in_order(joined) and are_parted(joined, paragraphs, gap)
-    invariant if are_clear(extents, paragraphs) { are_clear(joined, paragraphs) }
-    invariant if done > 0 {
-      joined.size > 0 and joined[joined.size - 1].span.end == extents[done - 1].span.end
-    }
-
     invariant length_with_gaps(joined, gap) <= length_with_gaps(extents[..done], gap)
-    invariant every earlier in extents[..done] {
-      any each in joined { each.core.covers(earlier.core) }
-    }
+
+    // Joining two passages takes in only the text between them, which has just been tested.
+    invariant if are_clear(extents, paragraphs) { are_clear(joined, paragraphs) }
 
     if edit joined.last() is some(last)
         and extent.span.start - last.span.end <= gap

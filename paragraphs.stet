@@ -17,7 +17,6 @@ pub fn Paragraphs.new(text: Str) -> Paragraphs {
   var blank_lines = List<Span>(), at = 0
   while text.bytes[at..].find('\n') is some(distance) {
     decreases text.size - at
-    invariant 0 <= at <= text.size and are_rising(blank_lines)
     invariant every line in blank_lines { is_blank_line(text, line) and line.end <= at + 1 }
     invariant every line: Span {
       if is_blank_line(text, line) and line.start < at { blank_lines.has(line) }
