@@ -96,20 +96,23 @@ It takes the same `text`, `matches` and `is_boundary` as `pick`, and refuses the
 | `context` | The most text to add on each side of a passage. By default only the limit holds it back, just as if you passed the limit. |
 | `gap` | The length of the mark that you'll put between passages. The default is 3 bytes, for "…". It comes after `is_boundary`. |
 
+Each passage keeps within its paragraph, apart from the text's opening and the exception in step 5. Paragraphs are parted by blank lines. **A blank line** is a line feed, then any spaces, tabs or carriage returns, then another line feed. A single line break parts nothing, and `pick` takes no notice of either.
+
 1. **Cores are chosen one at a time,** up to the count, until there's no candidate.
    - The room is the limit, less the length of each core so far and a gap for each.
-   - A candidate is a word-aligned window that fits the room, overlaps no core, and covers a new term, meaning one that no core covers.
+   - A candidate is a word-aligned window that fits the room, overlaps no core, holds no part of a blank line, and covers a new term, meaning one that no core covers.
    - The share is the room divided by the number of cores still allowed, rounded down. If no candidate is that short, it's the shortest candidate's length.
    - Of the candidates within the share, the one with the most new terms wins, then the shortest, then the earliest.
-2. **Unbroken text wins a tie.** If `pick`'s first passage for the whole limit covers at least as many terms as those cores do together, its core alone is used instead. So a preview never shows fewer terms than the best single passage, though **another choice could sometimes fit more terms.**
-3. **Neighbors are joined** if there's no more than a gap's length of text between them. They become one passage, with that text, whose core runs from the first core's start to the last one's end.
-4. **Context is added,** in the text's order. Each passage is offered the preview's unused length, divided by the number of passages still to grow, itself included. It grows as it would in `pick` if its limit were its length plus that offer, and stops at its neighbors. Then neighbors are joined again.
+2. **Unbroken text wins a tie.** Take the best window within the whole limit, as `pick` ranks them, of those that hold no part of a blank line. If it covers at least as many terms as those cores do together, it alone is used instead.
+3. **Neighbors are joined** if there's no more than a gap's length of text between them, and no blank line. They become one passage, with that text, whose core runs from the first core's start to the last one's end.
+4. **Context is added,** in the text's order. Each passage is offered the preview's unused length, divided by the number of passages still to grow, itself included. It grows as it would in `pick` if its limit were its length plus that offer, and stops at its neighbors and at blank lines. So a short paragraph may give a short preview. Then neighbors are joined again.
+5. **A preview never shows fewer terms than the best single passage,** even if that one crosses a blank line. If the passages so far show fewer than `pick`'s first for the whole limit, its core alone is used instead, and gets context as in step 4. That can happen when the count or the limit has no room for a passage in each paragraph, or when a match itself crosses a blank line, once it's widened to whole words. Even so, **another choice could sometimes fit more terms.**
 
 A passage's `terms` and `highlights` come from every match that it finally covers. So unlike in `pick`, it may have a term that its core lacks.
 
-**If there's no match, or none fits the limit, the preview is the text's opening.** That starts after any leading white space, if the boundary test allows a cut there. It runs as far as the limit allows, whatever the context, and ends as context does. Its core is the whole of it, and it has no terms. If it would be empty, there are no passages.
+**If there's no match, or none fits the limit, the preview is the text's opening.** That starts after any leading white space, if the boundary test allows a cut there. It runs as far as the limit allows, across blank lines and whatever the context, and ends as context does. Its core is the whole of it, and it has no terms. If it would be empty, there are no passages.
 
-After the same two sorts, and one sweep for the best single passage, choosing each core costs about one sweep, however large the count. In bench/previews.stet, a million shuffled matches take 0.3 to 0.5 s for three cores. If each has a term of its own, each further core adds about 50 ms. There are never more cores than terms.
+After the same two sorts, one pass over the text for its blank lines, and one or two sweeps for the best single passage, choosing each core costs about one sweep, however large the count. In bench/previews.stet, a million shuffled matches take 0.3 to 0.5 s for three cores, or about 0.2 s more if each is in a paragraph of its own. If each has a term of its own, each further core adds about 50 ms. There are never more cores than terms.
 
 ## The default words
 
@@ -144,8 +147,9 @@ Of every call of `pick`:
 
 Of every call of `preview`:
 - **With its gaps, it's never longer than the limit,** and it has at most `count` passages.
-- **Unless the count is 0, it shows at least as many distinct terms** as any word-aligned window within the limit.
-- **Its passages are in the text's order, and more than a gap apart.** None is empty, or starts or ends inside a word or a character. Neither side of a core gains more than `context`.
+- **Unless the count is 0, it shows at least as many distinct terms** as any word-aligned window within the limit, whether or not that crosses a blank line.
+- **Neither context nor joining brings in any part of a blank line.** If a core holds one, it's the only core. Then either no window within the limit covers a term, as with the opening, or it's the best such window, and covers more terms than any that holds no part of a blank line.
+- **Its passages are in the text's order, and more than a gap apart** unless part of a blank line is between them. None is empty, or starts or ends inside a word or a character. Neither side of a core gains more than `context`.
 - **A passage's `terms`** are exactly those with a match inside its span.
 - **What's said above about highlights, `pieces()`, failing, ending and never panicking** holds for it too.
 
@@ -163,10 +167,10 @@ The default boundary test always ends and never panics. With that test, cutting 
 
 - **The default word rules.** Examples cover each rule, and every pair of ASCII characters is tried. tests/word_rules.tests tries every character beside letters and digits, and lists the marks that join them and the scripts that don't. tests/word_model.tests compares drawn text with a slow model of the rules for hyphens, signs and long words. tests/compounds.tests checks that no passage or highlight cuts a drawn hyphenated word, time or signed number of up to 40 characters, and that a match in a longer one is found.
 - **How much context is added.** The proofs would allow none at all. Drawn cases check that it takes all the room that it may and that each side gets its half, and which spaces and marks it drops.
-- **Which passages a preview has,** beyond the rules above: the choice of its cores, what's joined, how context is shared, and the opening. tests/preview_model.tests compares them with a model that tries every word-aligned window.
+- **Which passages a preview has,** beyond the rules above: the choice of its cores, what's joined, how context is shared, the opening, and that step 5 is used only when the passages would show fewer terms. tests/preview_model.tests compares them with a model that tries every word-aligned window. That's also the check that a text with no blank line is untouched by the rules about them.
 - **That the order of the matches doesn't matter to a preview.** Drawn cases shuffle and repeat them.
 - **The order in which a loop meets `terms`,** which `==` ignores. Drawn cases check that shuffling the matches only reorders terms that matched exactly the same bytes.
-- **Cost.** test/large.sh checks that the benchmark finishes within a minute, which would catch quadratic work for one passage, but not a small slowdown. test/large_previews.sh does the same for previews, including one of 5,000 cores.
+- **Cost.** test/large.sh checks that the benchmark finishes within a minute, which would catch quadratic work for one passage, but not a small slowdown. test/large_previews.sh does the same for previews, including one of 5,000 cores and one of a million paragraphs.
 - **That a program which adds the package can be proved.** slow/importer.sh proves one that calls `pick` and one that calls `preview`, with boundary tests that keep state and use a port. It takes over a minute, so run it by hand, from the project's top.
 
 Apart from the proofs, tests/model.tests compares `pick` with a model that tries every word-aligned window, with the default boundary test and with drawn ones.
