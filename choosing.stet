@@ -229,7 +229,8 @@ fn best_in_paragraphs(
 
     rest = hits[done..]
     paragraph = paragraphs.around(rest[0].span.end)
-    swept = rest[..rest.find_where(hit => hit.span.end > paragraph.end) else rest.size]
+    others = rest[1..].find_where(hit => hit.span.end > paragraph.end) else (rest.size - 1)
+    swept = rest[..1 + others]
     found = best_window_using(edit starts, swept, max(from, paragraph.start), limit)
     prove every span: Span {
       if sweep.fits(span, from, limit)
