@@ -134,8 +134,10 @@ No simple rule suits every text, and these have limits. If you need more, bring 
 
 ## What's proved
 
-Of every call of `pick`:
-- **The first passage is the best.** No word-aligned window within the limit covers more distinct terms than its core. None that covers as many is shorter, or is as short and starts earlier.
+In these rules, a word is whatever the boundary test says it is, and a window is any run of whole words. The proofs don't cover every type of term or boundary test: see [where they stop](#where-the-proofs-stop).
+
+Of `pick`:
+- **The first passage is the best.** No window within the limit covers more distinct terms than its core. None that covers as many is shorter, or is as short and starts earlier.
 - **So is each later one,** among the windows that overlap no earlier passage's core. Every passage covers a term, and there are `count` of them unless no such window that covers a term is left.
 - **With or without context,** no passage is longer than the limit, starts or ends inside a word or a character, or overlaps another. Neither side gains more than `context`.
 - **A passage's `terms`** are exactly those with a match inside its core, and its context never covers another.
@@ -145,10 +147,11 @@ Of every call of `pick`:
 - **It fails exactly when a match isn't a range of the text,** and names the one with the lowest offsets.
 - **It always ends, and never panics,** if the same is true of your boundary test. That test is only asked about offsets between two characters.
 
-Of every call of `preview`:
+Of `preview`:
 - **With its gaps, it's never longer than the limit,** and it has at most `count` passages.
-- **Unless the count is 0, it shows at least as many distinct terms** as any word-aligned window within the limit, whether or not that crosses a blank line.
-- **Neither context nor joining brings in any part of a blank line.** If a core holds one, it's the only core. Then either no window within the limit covers a term, as with the opening, or it's the best such window, and covers more terms than any that holds no part of a blank line.
+- **Unless the count is 0, it shows at least as many distinct terms** as any window within the limit, whether or not that crosses a blank line.
+- **Neither context nor joining brings in any part of a blank line.**
+- **A core can still cross a blank line, but only in a preview of one passage.** If any match fits the limit, that core is the best window, and covers more terms than any window that fits within both the limit and one paragraph. It may cross even where a passage in each paragraph would show as many terms. REVIEWS.md has an example.
 - **Its passages are in the text's order, and more than a gap apart** unless part of a blank line is between them. None is empty, or starts or ends inside a word or a character. Neither side of a core gains more than `context`.
 - **A passage's `terms`** are exactly those with a match inside its span.
 - **What's said above about highlights, `pieces()`, failing, ending and never panicking** holds for it too.
@@ -157,9 +160,10 @@ The default boundary test always ends and never panics. With that test, cutting 
 
 ### Where the proofs stop
 
-- A word is whatever the boundary test says it is. Where the default test puts boundaries is only tested.
-- The proofs about `pick` are checked for Int terms, with the default test and with one that may put boundaries anywhere. All but those about order and pieces are also checked for Text terms, with the default test. Those about `preview` are checked for Int terms with boundaries anywhere, and for Text terms with the default test. proved.stet makes those calls. To have a rule proved for your own types, claim it of your function that calls `pick` or `preview`.
-- They're about a boundary test that changes nothing and uses no port. With one that keeps a cache, say, the same code runs, but the rules above aren't proved.
+- Where the default test puts boundaries is only tested.
+- The rules are proved for Int terms, with a test that may put boundaries anywhere. They're also proved for Text terms with the default test, apart from `pick`'s rules about the order of the matches and `pieces()`. proved.stet makes those calls.
+- Other terms, such as variants, run the same code. To have a rule proved for them, claim it of your function that calls `pick` or `preview`.
+- The proofs are about a boundary test that changes nothing and uses no port. With one that keeps a cache, say, the same code runs, but the rules above aren't proved.
 - They assume the claims of std and unicode, and that memory doesn't run out.
 - A `Passage` or a `Span` that you build yourself isn't covered. `of` checks as it runs that a span fits the text that you give it. Some of the package's other indexes and ranges keep their run-time checks too, though the proofs show that `pick` and `preview` never fail them.
 
@@ -167,7 +171,7 @@ The default boundary test always ends and never panics. With that test, cutting 
 
 - **The default word rules.** Examples cover each rule, and every pair of ASCII characters is tried. tests/word_rules.tests tries every character beside letters and digits, and lists the marks that join them and the scripts that don't. tests/word_model.tests compares drawn text with a slow model of the rules for hyphens, signs and long words. tests/compounds.tests checks that no passage or highlight cuts a drawn hyphenated word, time or signed number of up to 40 characters, and that a match in a longer one is found.
 - **How much context is added.** The proofs would allow none at all. Drawn cases check that it takes all the room that it may and that each side gets its half, and which spaces and marks it drops.
-- **Which passages a preview has,** beyond the rules above: the choice of its cores, what's joined, how context is shared, the opening, and that step 5 is used only when the passages would show fewer terms. tests/preview_model.tests compares them with a model that tries every word-aligned window. That's also the check that a text with no blank line is untouched by the rules about them.
+- **Which passages a preview has,** beyond the rules above: the choice of its cores, what's joined, how context is shared, the opening, and when step 5 is used. So it isn't proved that its passages show different terms, that it ever shows more terms than one passage would, or that it shows anything when nothing matched. tests/preview_model.tests compares them with a model that tries every word-aligned window. That's also the check that a text with no blank line is untouched by the rules about them.
 - **That the order of the matches doesn't matter to a preview.** Drawn cases shuffle and repeat them.
 - **The order in which a loop meets `terms`,** which `==` ignores. Drawn cases check that shuffling the matches only reorders terms that matched exactly the same bytes.
 - **Cost.** test/large.sh checks that the benchmark finishes within a minute, which would catch quadratic work for one passage, but not a small slowdown. test/large_previews.sh does the same for previews, including one of 5,000 cores and one of a million paragraphs.
