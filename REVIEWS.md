@@ -40,7 +40,7 @@ These follow the rules as they're written, but could hurt a user. Each was seen 
    | "The non–refundable deposit", with an en dash | 20 | "refundable [deposit]" |
 
 2. **A match that holds part of a blank line can be left out, though there's room for it.** README.md's sample boundary test cuts only at spaces, so with it that's true of the word on each side of a blank line. Take "Hi Ann,\n\nRefund sent. We met last week, so please pay the invoice.", with terms at 9..15 and 58..65, and limit 40. The default test shows both. The sample gives only "last week, so please pay the [invoice.]". With the default test, a match that takes in its paragraph's last line feed is lost in the same way. Should the sample cut at line feeds too?
-3. **Terms in more paragraphs than the count bring back the whole run-on preview.** This is the open question in NOTES.md. Searching the ticket's letter for "Ann", "refund", "Bob" and "money", with limit 160, gives one passage across three blank lines.
+3. **Terms in more paragraphs than the count bring back the whole run-on preview.** This is the open question in NOTES.md. Searching "Hi Ann,\n\nYour refund is on its way.\n\nBob\n\n> Where is my money?" for "Ann", "refund", "Bob" and "money", with limit 160, gives one passage across three blank lines.
 4. **A paragraph's own opening punctuation is dropped,** though no word was cut off. "Run this:\n\n! grep refund file", with limit 160, gives "grep [refund] file".
 5. **Some lines that look blank part nothing:** a lone ">" in a quoted reply, a no-break space or a form feed. "> Hi Ann,\n>\n> Your refund is on its way.\n>\n> Bob" is shown whole for "refund", with limit 160.
 6. **A preview can show nothing useful.** "ids 1,2,3,4,5,6,7,8,9,10,11,12", with a match on "11" and limit 20, gives "ids". With no matches and limit 20, a byte order mark, twelve CR LFs and "Hi Ann, thanks" give just the invisible mark.
