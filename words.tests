@@ -27,6 +27,16 @@ test "a hyphenated word, a time and a signed number are each one word" {
   expect divided(word) == word
 }
 
+test "a number keeps its leading point, its slashes, and its fractions and powers" {
+  expected = each("$|.50", "(|.5|)", "7/1/2027", "m²", "-½")
+  expect divided(expected.replace("|", "")) == expected
+}
+
+test "a point after a letter or a point opens no number, and a slash joins no letters" {
+  expected = each("Fig|.|5", "so|.|.|.|5", "and|/|or", "e\u{301}|.|5", "ม|.|5", "カ|.|5", "1|/|a")
+  expect divided(expected.replace("|", "")) == expected
+}
+
 test "any form of hyphen or apostrophe joins letters, digits and underscores" {
   mark = each("-", "\u{2010}", "\u{2011}", "'", "‘", "’", "＇")
   word = "{each("a", "1", "_")}{mark}{each("a", "1", "_")}"

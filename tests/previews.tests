@@ -111,6 +111,22 @@ test "an opening that would be empty gives no passages" {
   expect opening_of(each("Unbelievable", "", "   ", "         "), 5).is_empty()
 }
 
+test "a passage doesn't show part of a number, which would be a different number" {
+  (text, query, limit, expected) = each(
+    ("Take .5 mg daily", "daily", 10, "8..16 mg [daily]"),
+    ("Take 1/2 tablet daily", "daily", 14, "9..21 tablet [daily]"),
+    ("Take 1½ tablets", "Take", 7, "0..4 [Take]"),
+    ("Dose is 10⁶ units", "Dose", 12, "0..7 [Dose] is"),
+    ("Solde 1\u{a0}000\u{a0}000 €", "Solde", 12, "0..5 [Solde]"),
+    ("Pay 1,\u{2060}000 now", "Pay", 5, "0..3 [Pay]"),
+    ("Pay 1.\u{200e}50 now", "Pay", 5, "0..3 [Pay]"),
+  )
+
+  matches = search(text, query)
+  expect shown(text, preview(text, matches, limit)) == [expected]
+  expect shown(text, pick(text, matches, limit, context: limit)) == [expected]
+}
+
 const letter: Str = "Hi Ann,\n\nYour refund is on its way.\n\nBob\n\n> Where is my money?"
 
 test "context stops at blank lines, so a short paragraph gives a short preview" {
