@@ -4,10 +4,25 @@ import random
 import unicode
 
 // Some of these have marks of their own, and some have more bytes than characters.
-const numbers: List<Text> = ["7", "11", "1.5", "1'000", "1\u{202f}500", "١\u{66c}٠٠٠", "５，５"]
+const numbers: List<Text> = [
+  "7",
+  "11",
+  "1.5",
+  "1'000",
+  "1\u{202f}500",
+  "١\u{66c}٠٠٠",
+  "５，５",
+  "½",
+  "1¾",
+  "10⁶",
+  "1.\u{200e}5",
+]
+
 const names: List<Text> = ["non", "a", "_", "e\u{301}", "l’été", "il·legal", "Q4's", "не"]
 const hyphens: List<Text> = ["-", "\u{2010}", "\u{2011}", "-\u{2060}"]
-const signs: List<Text> = ["-", "\u{2212}", "-$", "\u{2212}€"]
+const between_numbers: List<Text> = [":", ",", "/", "\u{2044}", "\u{a0}"]
+const signs: List<Text> = ["-", "\u{2212}", "-$", "\u{2212}€", ".", ".\u{2060}"]
+const accents: List<Text> = ["", "", "", "\u{301}", "\u{200e}"]
 
 fn draw_from(edit rng: random.Rng, choices: [Text]) -> Text { choices[rng.below(choices.size)] }
 
@@ -18,8 +33,8 @@ fn draw_pieces(edit rng: random.Rng) -> List<Text> {
   var pieces: List<Text> = [sign + parts[0]]
   for i in 1..parts.size {
     are_numbers = numbers.has(parts[i - 1]) and numbers.has(parts[i])
-    marks: List<Text> = if are_numbers and rng.chance(0.8) { [":", ","] } else { hyphens }
-    pieces.push(draw_from(edit rng, marks))
+    marks = if are_numbers and rng.chance(0.8) { between_numbers } else { hyphens }
+    pieces.push(draw_from(edit rng, marks) + draw_from(edit rng, accents))
     pieces.push(parts[i])
   }
 

@@ -5,14 +5,17 @@ import random
 // A character, and any accents or invisible marks that are on it.
 data Unit { base: Char, accents: Text }
 
-const letters: Str = "aé_"
-const digits: Str = "1٣"
+const letters: Str = "aé"
+const underscores: Str = "_"
+const digits: Str = "1٣½⁶"
+const word_chars: Str = letters + underscores + digits
+const separators: Str = ":,/\u{2044}\u{a0}"
 const hyphens: Str = "-\u{2010}\u{2011}"
 const apostrophes: Str = "'‘’＇"
 const minus_signs: Str = "-\u{2212}"
 const currencies: Str = "$€"
 const before_signs: Str = " \n\u{a0}(["
-const others: Str = "カ東–—%)\{"
+const others: Str = "カ東.–—%)\{"
 
 fn is_in(units: [Unit], i: Int, chars: Str) -> Bool {
   units.get(i) is some(unit) and chars.contains("{unit.base}")
@@ -23,8 +26,12 @@ fn is_between(units: [Unit], i: Int, chars: Str) -> Bool {
 }
 
 fn is_link(units: [Unit], i: Int) -> Bool {
-  (is_in(units, i, hyphens + apostrophes) and is_between(units, i, letters + digits))
-    or (is_in(units, i, ":.,") and is_between(units, i, digits))
+  (is_in(units, i, hyphens + apostrophes) and is_between(units, i, word_chars))
+    or (is_in(units, i, "{separators}.") and is_between(units, i, digits))
+}
+
+fn is_decimal_point(units: [Unit], i: Int) -> Bool {
+  is_in(units, i, ".") and is_in(units, i + 1, digits) and not is_in(units, i - 1, "{letters}カ東.")
 }
 
 fn is_sign(units: [Unit], i: Int) -> Bool {
@@ -36,10 +43,12 @@ fn is_sign(units: [Unit], i: Int) -> Bool {
 
 // Whether unit i would be in one word with the unit before it, if words could be of any length.
 fn is_joined(units: [Unit], i: Int) -> Bool {
-  is_accented_point = is_in(units, i, ".,") and units[i].accents != ""
-  [letters + digits, "カ_"].any(chars => is_in(units, i - 1, chars) and is_in(units, i, chars))
+  [word_chars, "カ{underscores}"].any(
+    chars => is_in(units, i - 1, chars) and is_in(units, i, chars)
+  )
     or is_link(units, i - 1)
-    or (is_link(units, i) and not is_accented_point)
+    or is_link(units, i)
+    or is_decimal_point(units, i - 1)
     or is_sign(units, i - 1)
     or (is_sign(units, i - 2) and is_in(units, i - 1, currencies))
 }
@@ -53,7 +62,7 @@ fn model_boundaries(units: [Unit]) -> List<Size> {
     (start, end) = (ends[word - 1], ends[word])
     if spelled(units[start..end]).char_count() <= 40 { continue }
     for i in start..end {
-      if is_in(units, i, "{hyphens}:,") and not is_sign(units, i) { cuts.extend([i, i + 1]) }
+      if is_in(units, i, hyphens + separators) and not is_sign(units, i) { cuts.extend([i, i + 1]) }
     }
   }
 
@@ -67,8 +76,9 @@ fn draw_unit(edit rng: random.Rng, chars: Str) -> Unit {
 
 // Stretches of anything at all take turns with long runs of what mostly joins.
 fn draw_units(edit rng: random.Rng) -> List<Unit> {
-  marks = "{hyphens}{apostrophes}::.,,"
-  kinds: List<Str> = [letters, digits, marks, minus_signs, currencies, before_signs, others]
+  marks = "{hyphens}{apostrophes}{separators}:..,"
+  spelling = letters + underscores
+  kinds: List<Str> = [spelling, digits, marks, minus_signs, currencies, before_signs, others]
   var units = List<Unit>()
   for _ in 0..3 {
     for _ in 0..rng.below(20) {
@@ -76,7 +86,7 @@ fn draw_units(edit rng: random.Rng) -> List<Unit> {
     }
 
     for _ in 0..rng.below(24) {
-      units.push(draw_unit(edit rng, if rng.chance(0.1) { letters } else { digits }))
+      units.push(draw_unit(edit rng, if rng.chance(0.1) { spelling } else { digits }))
       if rng.chance(0.7) { units.push(draw_unit(edit rng, marks)) }
     }
   }
@@ -96,7 +106,7 @@ test "drawn text divides as the model says" (seed: u32) {
 }
 
 test "so does every run of four characters, of each kind" {
-  chars = "a_1-\u{2010}\u{2212}':,$ (%カ".char_list()
+  chars = "a_1-\u{2010}\u{2212}':,./$ (%カ".char_list()
   for number in 0..chars.size.pow(4) {
     expect_agreement(List.filled_by(4, place => {
       Unit { base: chars[number / chars.size.pow(place) % chars.size], accents: "" }

@@ -21,6 +21,9 @@ fn is_letter(char: Char) -> Bool {
   unicode.is_letter(char) or unicode.category(char) == :letter_number
 }
 
+// Fractions, powers and circled numbers count as digits.
+fn is_digit(char: Char) -> Bool { unicode.category(char) is :decimal_number | :other_number }
+
 // Whether it's an accent, a skin tone or an invisible mark, which belong to what's before them.
 fn is_attached(char: Char) -> Bool {
   match unicode.category(char) {
@@ -35,9 +38,9 @@ const underscores: Str = "_‿⁀⁔︳︴﹍﹎﹏＿"
 const like_letters: Str = "\u{55a}\u{55b}\u{55c}\u{55e}\u{5f3}\u{66b}"
 const between_either: Str = "-\u{2010}\u{2011}'‘’＇"
 const between_letters: Str = "{between_either}\u{b7}\u{387}\u{2027}\u{5f4}"
-const between_digits: Str = "{between_either}:.,\u{2024}﹒．\u{66c}\u{202f}"
+const between_digits: Str = "{between_either}:.,/\u{2044}\u{a0}\u{2024}﹒．\u{66c}\u{202f}"
 
-test "just these marks, spaces and symbols join their neighbors" {
+test "just these marks, spaces and symbols join their neighbors, with or without an accent" {
   (neighbor, links) = each(
     ("a", "{like_letters}{between_letters}"),
     ("א", "{like_letters}{between_letters}\""),
@@ -46,9 +49,10 @@ test "just these marks, spaces and symbols join their neighbors" {
     ("カ", ""),
   )
 
+  accent = each("", "\u{301}", "\u{2060}")
   joined = assigned_chars().filter(char => {
-    not (is_letter(char) or unicode.is_digit(char) or is_attached(char))
-      and is_one_word("{neighbor}{char}{neighbor}")
+    not (is_letter(char) or is_digit(char) or is_attached(char))
+      and is_one_word("{neighbor}{char}{accent}{neighbor}")
   })
 
   expect joined == "{underscores}{links}".char_list().sorted()
@@ -69,15 +73,22 @@ test "a minus joins a number just after white space or a bracket, and across a c
   expect bases_where(char => is_one_word("{char}$5") and unicode.grapheme_count("{char}$") == 2)
     == ['-', '\u{2212}']
   expect bases_where(char => is_one_word("-{char}5")) == bases_where(char => {
-    unicode.category(char) is :currency_symbol | :decimal_number or char == '\u{66b}'
+    unicode.category(char) == :currency_symbol or is_digit(char) or char == '\u{66b}'
   })
+}
+
+test "a point joins the digit after it, unless it follows a letter of any script or a point" {
+  expect bases_where(char => is_word_boundary("{char}.5", char.utf8_size() + 1))
+    == bases_where(char => {
+      is_letter(char) or char == '.' or (like_letters.contains("{char}") and char != '\u{66b}')
+    })
 }
 
 test "no accent or invisible mark splits a word, and only Katakana ends at a digit" {
   neighbor = each("a", "א", "1", "１", "カ")
   wrong = assigned_chars().filter(char => {
     text = "{neighbor}{char}{neighbor}"
-    if unicode.is_digit(char) { return is_one_word(text) == (neighbor == "カ") }
+    if is_digit(char) { return is_one_word(text) == (neighbor == "カ") }
     is_attached(char) and not is_one_word(text)
   })
 
