@@ -116,16 +116,17 @@ After the same two sorts, one pass over the text for its blank lines, and one or
 
 ## The default words
 
-A word is a run of letters, digits and underscores. Accents and emoji are never split. In scripts without spaces, such as Chinese and Thai, each character counts as a word. A run of Katakana is one word. Some marks are part of a word too:
+A word is a run of letters, digits and underscores. Whatever Unicode files as an "other number", such as ½ or ⁶, counts as a digit. Accents and emoji are never split. In scripts without spaces, such as Chinese and Thai, each character counts as a word. A run of Katakana is one word. Some marks are part of a word too, even with an accent or an invisible mark on them:
 
 | Mark | When it joins | Examples |
 |-|-|-|
 | A single hyphen (`-`, U+2010 or U+2011), or an apostrophe | It has a letter, a digit or an underscore on each side. Katakana and the scripts without spaces don't count. | `non-refundable`, `2027-01-06`, `don't`, `1'000` |
-| A colon, a point or a comma | It has a digit on each side. | `12:30`, `1,000.50` |
+| A colon, a point, a comma, a slash (`/` or U+2044) or a no-break space (U+00A0) | It has a digit on each side. | `12:30`, `1,000.50`, `7/1/2027` |
+| A point that opens a number | A digit comes next, and neither a letter nor another point comes just before it. | `.5`, but not `Fig.5` or `so...5` |
 | A minus sign (`-` or U+2212), with any one currency sign after it | It opens the text or follows white space, `(` or `[`, and a digit comes next. | `-5`, `-$500` |
 | The like marks of other languages | They're inside a word or a number that's spelled with them. | `il·legal`, `１，５００` |
 
-Where a word would come to more than 40 characters (code points), as in a web address or a list, its hyphens and each `:` and `,` in it stand alone. Its other marks, and a minus sign that opens it, still join.
+Where a word would come to more than 40 characters (code points), as in a web address or a list, its hyphens, slashes and no-break spaces stand alone, and so does each `:` and `,`. Its other marks, and a minus sign that opens it, still join.
 
 No simple rule suits every text, and these have limits. If you need more, bring your own test as `is_boundary`. It can call `is_word_boundary` for the cases that it leaves alone.
 - **A passage can still leave out what changes a word's meaning.** Two hyphens, an en dash and an em dash part words, so "non–refundable" with an en dash can show as "refundable". So can a "non-refundable" that's part of a word of more than 40 characters. The minus in "x=-5", "-.5" or "$-5" isn't part of the number, and nor is the currency sign in "$5".
@@ -169,7 +170,7 @@ The default boundary test always ends and never panics. With that test, cutting 
 
 ## What's only tested
 
-- **The default word rules.** Examples cover each rule, and every pair of ASCII characters is tried. tests/word_rules.tests tries every character beside letters and digits, and lists the marks that join them and the scripts that don't. tests/word_model.tests compares drawn text with a slow model of the rules for hyphens, signs and long words. tests/compounds.tests checks that no passage or highlight cuts a drawn hyphenated word, time or signed number of up to 40 characters, and that a match in a longer one is found.
+- **The default word rules.** Examples cover each rule, and every pair of ASCII characters is tried. tests/word_rules.tests tries every character beside letters and digits, and lists the marks that join them and the scripts that don't. tests/word_model.tests compares drawn text with a slow model of the rules for hyphens, signs and long words. tests/compounds.tests checks that no passage or highlight cuts a drawn hyphenated word, time or number of up to 40 characters, and that a match in a longer one is found.
 - **How much context is added.** The proofs would allow none at all. Drawn cases check that it takes all the room that it may and that each side gets its half, and which spaces and marks it drops.
 - **Which passages a preview has,** beyond the rules above: the choice of its cores, what's joined, how context is shared, the opening, and when step 5 is used. So it isn't proved that its passages show different terms, that it ever shows more terms than one passage would, or that it shows anything when nothing matched. tests/preview_model.tests compares them with a model that tries every word-aligned window. That's also the check that a text with no blank line is untouched by the rules about them.
 - **That the order of the matches doesn't matter to a preview.** Drawn cases shuffle and repeat them.

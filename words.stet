@@ -43,6 +43,7 @@ fn tie_at(text: Str, at: Size) -> Tie {
   if is_link(text, previous, previous_at, at) { return tie_of(previous) }
   if is_link(text, next, at, at + next_size) { return tie_of(next) }
   if is_in_sign(text, previous, previous_at, at) { return :firm }
+  if previous == '.' and role(next) == :digit and opens_number(text, previous_at) { return :firm }
 
   // This keeps CR LF and joined emoji whole. It's given just the two neighbors, because it would
   // otherwise read back through a whole run of emoji.
@@ -50,7 +51,7 @@ fn tie_at(text: Str, at: Size) -> Tie {
 }
 
 fn tie_of(link: Char) -> Tie {
-  if is_hyphen(link) or link is ':' | ',' { :loose } else { :firm }
+  if is_hyphen(link) or is_separator(link) { :loose } else { :firm }
 }
 
 // Whether the word around `at` would be too long if all its ties held. It stops counting as soon as
@@ -85,10 +86,7 @@ table is_same_word(previous: Role, next: Role) -> Bool {
 
 // Whether the character at start..end joins its neighbors, as in "don't", "Net-30" and "1,000".
 fn is_link(text: Str, char: Char, start: Size, end: Size) -> Bool {
-  // Only these marks reach past an accent or an invisible character that's on them.
-  reaches_past = is_hyphen(char) or is_apostrophe(char) or char == ':'
-  following = if reaches_past { base_after(text, end) } else { text.bytes.decode_char(end) }
-  (next, _) = following else return false
+  (next, _) = base_after(text, end) else return false
   can_link(char, next)
     and base_before(text, start) is some((previous, _))
     and can_link(char, previous)
@@ -100,8 +98,9 @@ fn can_link(mark: Char, neighbor: Char) -> Bool {
     return role(neighbor) is :letter | :digit | :connector
   }
 
+  if is_separator(mark) { return role(neighbor) == :digit }
   match mark {
-    ':' | '.' | ',' | '\u{2024}' | '﹒' | '．' | '\u{66c}' => role(neighbor) == :digit
+    '.' | '\u{2024}' | '﹒' | '．' | '\u{66c}' => role(neighbor) == :digit
 
     // These are raised dots, as in the Catalan "il·legal".
     '\u{b7}' | '\u{387}' | '\u{2027}' => role(neighbor) == :letter
@@ -123,6 +122,9 @@ fn is_hyphen(char: Char) -> Bool { char is '-' | '\u{2010}' | '\u{2011}' }
 
 fn is_apostrophe(char: Char) -> Bool { char is '\'' | '‘' | '’' | '＇' }
 
+// These are inside a time, a number or a fraction, but may also part the items of a list.
+fn is_separator(char: Char) -> Bool { char is ':' | ',' | '/' | '\u{2044}' | '\u{a0}' }
+
 fn is_currency(char: Char) -> Bool { unicode.category(char) == :currency_symbol }
 
 // Whether the character at start..end is the minus in "-5", or either of the signs in "-$5".
@@ -142,6 +144,17 @@ fn is_minus(text: Str, char: Char, start: Size, end: Size) -> Bool {
   (next, next_end) = base_after(text, end) else return false
   if not is_currency(next) { return role(next) == :digit }
   base_after(text, next_end) is some((amount, _)) and role(amount) == :digit
+}
+
+// Whether the point at `at` may open a number, as in "$.50", unlike those in "Fig.5" and "so...5".
+fn opens_number(text: Str, at: Size) -> Bool {
+  (previous, _) = base_before(text, at) else return true
+  previous != '.' and not is_letter(previous)
+}
+
+// Unlike the role, this takes in Katakana and the scripts without spaces.
+fn is_letter(char: Char) -> Bool {
+  role(char) == :letter or unicode.is_letter(char) or unicode.category(char) == :letter_number
 }
 
 // Returns the last character before `at` that isn't attached to another, and where it starts.
@@ -193,7 +206,7 @@ fn role_outside_ascii(char: Char) -> Role {
     '〆' => :other  // This is written like Han, but Unicode gives it no script.
     else => match unicode.category(char) {
       :nonspacing_mark | :spacing_mark | :enclosing_mark | :format => :attached
-      :decimal_number => :digit
+      :decimal_number | :other_number => :digit
       :connector_punctuation => :connector
       :letter_number => role_of_letter(unicode.script(char))
       else => if unicode.is_letter(char) { role_of_letter(unicode.script(char)) } else { :other }

@@ -85,7 +85,7 @@ test "a link only joins its own kind, and only with one on each side" {
   expect divided("a:b a:1 1:a") == "a|:|b| |a|:|1| |1|:|a"
   expect divided("a,b a.1 1.a") == "a|,|b| |a|.|1| |1|.|a"
   expect divided("a''b 1..2") == "a|'|'|b| |1|.|.|2"
-  expect divided("'a .1 a'") == "'|a| |.|1| |a|'"
+  expect divided("'a .1 a'") == "'|a| |.1| |a|'"
 }
 
 test "a quote, a wide comma or a narrow space only links where a language spells with it" {
@@ -101,10 +101,11 @@ test "a word is long from 41 characters on, however many bytes they take" {
   expect divided("{first}-{second}\u{301}") == "{first}|-|{second}\u{301}"
 }
 
-test "in a long word, the hyphens, colons and commas stand alone, and the other marks still join" {
+test "in a long word, the hyphens and separators stand alone, and the other marks still join" {
   twos = "2".repeat(40)
   expect divided("-1.5,{twos}") == "-1.5|,|{twos}"
   expect divided("-$1'0:3\u{2011}{twos}") == "-$1'0|:|3|\u{2011}|{twos}"
+  expect divided(".5/1\u{2044}2\u{a0}{twos}") == ".5|/|1|\u{2044}|2|\u{a0}|{twos}"
   expect divided("1,1\u{600},{twos}") == "1|,|1\u{600},|{twos}"
 }
 
@@ -114,17 +115,17 @@ test "a mark of any kind belongs to its letter, and the word goes on after it" {
 }
 
 test "spaces, punctuation and symbols outside ASCII end a word too" {
-  char = each("\u{a0}", "\u{3000}", "—", "“", "。", "€", "½")
+  char = each("\u{a0}", "\u{3000}", "—", "“", "。", "€", "™")
   expect divided("a{char}b") == "a|{char}|b"
 }
 
-test "of all ASCII, only letters, digits, underscores, CR LF and a negative digit stay together" {
+test "of all ASCII, only letters, digits, underscores, CR LF, -5 and .5 stay together" {
   in_words = "abcdefghijklmnopqrstuvwxyzABCDEFGHIJKLMNOPQRSTUVWXYZ0123456789_"
   for first in 0..128 {
     for second in 0..128 {
       pair = "{Char(u8(first))}{Char(u8(second))}"
-      is_negative = pair[0] == '-' and pair[1].is_digit()
-      is_joined = pair == "\r\n" or is_negative or pair.bytes.all(byte => in_words.bytes.has(byte))
+      is_number = pair[0] is '-' | '.' and pair[1].is_digit()
+      is_joined = pair == "\r\n" or is_number or pair.bytes.all(byte => in_words.bytes.has(byte))
       expect is_boundary(pair, 1) != is_joined
     }
   }
