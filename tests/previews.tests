@@ -187,6 +187,33 @@ test "a core crosses a blank line if the preview would otherwise show fewer term
     == ["31..40 [way].\n\n[Bob]"]
 }
 
+const terms_of_payment: Str = "We waive the fee for any invoice that is paid by cheque.\n\n"
+  + "Interest is due monthly, and so is the tax."
+
+fn payment_preview(limit: Size, count: Size = 3, gap: Size = 3) -> List<Passage<Text>> {
+  matches = search(terms_of_payment, "waive cheque Interest tax")
+  preview(terms_of_payment, matches, limit, count, gap: gap)
+}
+
+test "the best window is parted at its blank lines if there's room for its parts" {
+  passages = payment_preview(100)
+  expect shown(terms_of_payment, passages) == [
+    "3..56 [waive] the fee for any invoice that is paid by [cheque].",
+    "58..101 [Interest] is due monthly, and so is the [tax].",
+  ]
+
+  cores: List<Span> = [Span { start: 3, end: 55 }, Span { start: 58, end: 100 }]
+  expect passages.map(passage => passage.core) == cores
+  expect payment_preview(97).map(passage => passage.span) == cores
+}
+
+test "the best window is used whole if its parts don't fit the count or the limit" {
+  window = Span { start: 3, end: 100 }
+  expect payment_preview(100, count: 1).map(passage => (passage.span, passage.core))
+    == [(Span { start: 3, end: 101 }, window)]
+  expect payment_preview(97, gap: 4).map(passage => passage.span) == [window]
+}
+
 test "no core crosses a blank line for a term that context brings in" {
   text = "pay now\n\n1 2 invoices"
   passages = preview(text, search(text, "pay now 1 2 invoices"), 22, count: 2)
