@@ -20,11 +20,47 @@ fn PreviewCase.meets_blank_line(self, start: Size, end: Size) -> Bool {
   @blank_lines.any(line => max(line.start, start) < min(line.end, end))
 }
 
+// A few short paragraphs whose terms only just fit the limit, so that the cores often miss one.
+fn draw_clauses(edit rng: random.Rng) -> PreviewCase {
+  var text = "", matches = List<Match<model.Term>>()
+  for _ in 0..rng.between(4, 9) {
+    if text != "" {
+      text.add(if rng.chance(0.3) { "\n\n" } else { " " })
+    }
+
+    start = text.size
+    text.add("a".repeat(rng.between(1, 6)))
+    if rng.chance(0.8) {
+      reach = if rng.chance(0.1) { 3 } else { 0 }
+      matches.push(Match { term: rng.below(5), start: max(0, start - reach), end: text.size })
+    }
+  }
+
+  edges =
+    List.filled_by(text.size + 1, at => Size(at)).filter(at => excerpts.is_word_boundary(text, at))
+  whole = Case {
+    text,
+    edges,
+    has_own_test: false,
+    matches,
+    limit: text.size,
+    context: rng.below(3),
+  }
+
+  limit = (whole.windows().first()?.size() else 0) + rng.below(4)
+  PreviewCase {
+    case: Case { ..whole, limit },
+    count: rng.between(1, 4),
+    gap: rng.below(5),
+    blank_lines: blank_lines_of(text),
+  }
+}
+
 // The texts are long for their limits, or else one passage would usually cover every term. Half
-// of them have enough line feeds to make a few blank lines.
+// of them have enough line feeds to make a few blank lines. Some clauses come after them.
 fn draw_previews(seed: u32) -> List<PreviewCase> {
   var rng = random.new(seed)
-  List.filled_by(40, i => {
+  long = List.filled_by(40, i => {
     drawn =
       draw_case(edit rng, most_chars: 70, more_chars: if i < 20 { "" } else { "\n\n\n\n\n\t" })
     limit = rng.below(45)
@@ -33,6 +69,8 @@ fn draw_previews(seed: u32) -> List<PreviewCase> {
     blank_lines = blank_lines_of(drawn.text)
     PreviewCase { case: Case { ..drawn, limit, context }, count, gap: rng.below(6), blank_lines }
   })
+
+  long + List.filled_by(40, _ => draw_clauses(edit rng))
 }
 
 fn PreviewCase.previewed(self) -> List<Passage<model.Term>> {
@@ -77,6 +115,33 @@ fn PreviewCase.model_cores(self) -> List<Span> {
   }
 
   cores.sorted_by(core => core.start)
+}
+
+// For each paragraph, the shortest window that holds all its matches which are inside this one.
+fn PreviewCase.parts_of(self, window: Span) -> List<Span> {
+  widened = @case.matches.filter(each => each.start < each.end).map(each => Span {
+    start: @case.edges.filter(at => at <= each.start).reversed()[0],
+    end: @case.edges.filter(at => at >= each.end)[0],
+  })
+
+  inside =
+    widened.filter(each => window.covers(each) and not @meets_blank_line(each.start, each.end))
+  parts = inside.map(each => {
+    beside = inside.filter(other => {
+      not @meets_blank_line(min(each.start, other.start), max(each.end, other.end))
+    })
+
+    Span {
+      start: beside.map(other => other.start).sorted()[0],
+      end: beside.map(other => other.end).sorted().reversed()[0],
+    }
+  })
+
+  Set.of(parts).keys().sorted_by(part => part.start)
+}
+
+fn PreviewCase.can_replace(self, parts: [Span], window: Span) -> Bool {
+  @terms_in(parts) == @terms_in([window]) and parts.size <= @count and @length(parts) <= @case.limit
 }
 
 data Modeled { span: Span, core: Span }
@@ -149,7 +214,14 @@ fn PreviewCase.model(self) -> List<Modeled> {
 
   passages = @arranged(@model_cores())
   shown = @terms_in(passages.map(each => each.span))
-  if shown < @terms_in([best]) { @arranged([best]) } else { passages }
+  if shown >= @terms_in([best]) { return passages }
+
+  var parts = List<Span>()
+  for part in @parts_of(best) {
+    if @terms_in(parts + [part]) > @terms_in(parts) { parts.push(part) }
+  }
+
+  if @can_replace(parts, best) { @arranged(parts) } else { @arranged([best]) }
 }
 
 test "a preview is what following its rules by hand gives" (seed: u32) {
@@ -206,6 +278,18 @@ test "a core crosses a blank line only to show more terms than any one paragraph
         expect drawn.meets_blank_line(other.start, other.end)
           or drawn.terms_in([other]) < passage.terms.size
       }
+    }
+  }
+}
+
+test "no passage runs paragraphs together if it could be cut between them, and lose no term" (
+  seed: u32,
+) {
+  for drawn in draw_previews(seed) {
+    for passage in drawn.previewed() {
+      core = passage.core
+      if passage.terms.is_empty() or not drawn.meets_blank_line(core.start, core.end) { continue }
+      expect not drawn.can_replace(drawn.parts_of(core), core)
     }
   }
 }
