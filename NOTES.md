@@ -1,7 +1,7 @@
 # Notes
 
 ## Open questions about the spec
-- **Should a preview give up a term to stay within a paragraph?** Keeping passages to their paragraphs can show fewer terms than the best single passage, which rule 11 forbids, and the ticket on blank lines doesn't lift that rule. So rule 11 wins, on just those inputs: the preview's one core is then `pick`'s first, blank line and all. For "We waive the fee.\n\nInterest is due monthly, and so is the fee.", limit 30 and count 1, the core is "[fee].\n\n[Interest]", where the ticket alone would give "[fee]". The alternative is to hold rule 11 only against passages with no blank line. A match that itself crosses one would then never be shown.
+None.
 
 ## Rules that must always hold
 These hold for both `pick` and `preview`, unless they name one.
@@ -16,10 +16,11 @@ These hold for both `pick` and `preview`, unless they name one.
 8. With the default words, the time grows only in step with the text, even for a megabyte of "a-a-a-…" or "1,1,1,…" with a match at each letter or digit.
 9. With the default words, no passage or highlight cuts a hyphenated word, a time or a number, as README.md defines them, in a word of up to 40 characters. That takes in "-5", ".5", "1/2", "1½" and digits that no-break spaces group.
 10. A preview, with its gaps, is never longer than my limit.
-11. Unless the count is 0, a preview never shows fewer distinct terms than the best single passage within that limit, even one that crosses a blank line.
+11. Unless the count is 0, a preview never shows fewer distinct terms than the best single passage within that limit, even one that crosses a blank line. This wins over the rules about blank lines.
 12. A program that brings its own boundary test can still be proved.
 13. Neither context nor joining ever brings any part of a blank line into a preview's passage. A blank line is a line feed, then any spaces, tabs or carriage returns, then another line feed.
 14. A text with no blank line gets the preview that it would if there were no rules about blank lines.
+15. A preview crosses a blank line only as the text's opening, or when the best window's parts won't do, as step 5 of README.md defines them.
 
 ## Other rules that a user would notice
 - The `terms` of a passage or a highlight are a Set, because a caller's variant has no order to sort by.
@@ -33,6 +34,6 @@ These hold for both `pick` and `preview`, unless they name one.
 - Only "." opens a number, and not the like marks of other languages. A letter of any script stops it, even one without spaces, so the Thai "ม.5" is parted as "Fig.5" is.
 - While a preview's passages grow, each gap counts in full, even between two that will then be joined. The length that this last joining frees isn't offered again.
 - If the boundary test allows no cut just after the leading white space, a text's opening starts at 0, with all of that space, and the space counts toward the limit.
-- A preview's core holds no part of a blank line, unless it's the text's opening or rule 11 needs it. Terms that context brings in count toward that rule.
+- Terms that context brings in count toward rule 11, but not toward whether the best window's parts will do.
 - If every match that fits the limit holds part of a blank line, once it's widened to whole words, the preview shows the best window of those, and not the opening.
 - Context that reaches back to a blank line drops leading punctuation there, as it does at a neighbor, so a paragraph that opens with "... and" shows from "and".

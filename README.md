@@ -106,7 +106,11 @@ Each passage keeps within its paragraph, apart from the text's opening and the e
 2. **Unbroken text wins a tie.** Take the best window within the whole limit, as `pick` ranks them, of those that hold no part of a blank line. If it covers at least as many terms as those cores do together, it alone is used instead.
 3. **Neighbors are joined** if there's no more than a gap's length of text between them, and no blank line. They become one passage, with that text, whose core runs from the first core's start to the last one's end.
 4. **Context is added,** in the text's order. Each passage is offered the preview's unused length, divided by the number of passages still to grow, itself included. It grows as it would in `pick` if its limit were its length plus that offer, and stops at its neighbors and at blank lines. So a short paragraph may give a short preview. Then neighbors are joined again.
-5. **A preview never shows fewer terms than the best single passage,** even if that one crosses a blank line. If the passages so far show fewer than `pick`'s first for the whole limit, its core alone is used instead, and gets context as in step 4. That can happen when the count or the limit has no room for a passage in each paragraph, or when a match itself crosses a blank line, once it's widened to whole words. Even so, **another choice could sometimes fit more terms.**
+5. **A preview never shows fewer terms than the best single passage,** even if that one crosses a blank line. If the passages so far show fewer than `pick`'s first for the whole limit, its core is used instead, in parts if they'll do:
+   - Take the matches inside that window, widened to whole words, leaving out any that holds part of a blank line. In each paragraph, the shortest window that holds all of its matches is a part.
+   - Going in the text's order, skip any part that adds no term to the earlier ones.
+   - If the remaining parts cover all the window's terms, and fit the count and, with their gaps, the limit, they're the cores. Otherwise the window is the one core, blank lines and all.
+   - Either way, context is added as in step 4. Even so, **another choice could sometimes fit more terms.**
 
 A passage's `terms` and `highlights` come from every match that it finally covers. So unlike in `pick`, it may have a term that its core lacks.
 
@@ -152,7 +156,7 @@ Of `preview`:
 - **With its gaps, it's never longer than the limit,** and it has at most `count` passages.
 - **Unless the count is 0, it shows at least as many distinct terms** as any window within the limit, whether or not that crosses a blank line.
 - **Neither context nor joining brings in any part of a blank line.**
-- **A core can still cross a blank line, but only in a preview of one passage.** If any match fits the limit, that core is the best window, and covers more terms than any window that fits within both the limit and one paragraph. It may cross even where a passage in each paragraph would show as many terms. REVIEWS.md has an example.
+- **A core can still cross a blank line, but only in a preview of one passage.** If any match fits the limit, that core is the best window, and covers more terms than any window that fits within both the limit and one paragraph. That it crosses only when that window's parts won't do is only tested.
 - **Its passages are in the text's order, and more than a gap apart** unless part of a blank line is between them. None is empty, or starts or ends inside a word or a character. Neither side of a core gains more than `context`.
 - **A passage's `terms`** are exactly those with a match inside its span.
 - **What's said above about highlights, `pieces()`, failing, ending and never panicking** holds for it too.
@@ -172,7 +176,7 @@ The default boundary test always ends and never panics. With that test, cutting 
 
 - **The default word rules.** Examples cover each rule, and every pair of ASCII characters is tried. tests/word_rules.tests tries every character beside letters and digits, and lists the marks that join them and the scripts that don't. tests/word_model.tests compares drawn text with a slow model of the rules for hyphens, signs and long words. tests/compounds.tests checks that no passage or highlight cuts a drawn hyphenated word, time or number of up to 40 characters, and that a match in a longer one is found.
 - **How much context is added.** The proofs would allow none at all. Drawn cases check that it takes all the room that it may and that each side gets its half, and which spaces and marks it drops.
-- **Which passages a preview has,** beyond the rules above: the choice of its cores, what's joined, how context is shared, the opening, and when step 5 is used. So it isn't proved that its passages show different terms, that it ever shows more terms than one passage would, or that it shows anything when nothing matched. tests/preview_model.tests compares them with a model that tries every word-aligned window. That's also the check that a text with no blank line is untouched by the rules about them.
+- **Which passages a preview has,** beyond the rules above: the choice of its cores, what's joined, how context is shared, the opening, when step 5 is used, and whether it parts its window. So it isn't proved that its passages show different terms, that it ever shows more terms than one passage would, or that it shows anything when nothing matched. tests/preview_model.tests compares them with a model that tries every word-aligned window. That's also the check that a text with no blank line is untouched by the rules about them.
 - **That the order of the matches doesn't matter to a preview.** Drawn cases shuffle and repeat them.
 - **The order in which a loop meets `terms`,** which `==` ignores. Drawn cases check that shuffling the matches only reorders terms that matched exactly the same bytes.
 - **Cost.** test/large.sh checks that the benchmark finishes within a minute, which would catch quadratic work for one passage, but not a small slowdown. test/large_previews.sh does the same for previews, including one of 5,000 cores and one of a million paragraphs.

@@ -184,7 +184,8 @@ pub fn pick<Term: Key + Copy>(
 // become one passage.
 //
 // Context and joining stop at blank lines. So do the cores, unless the preview would then show
-// fewer terms than `pick`'s first passage. In that case it has just that passage's core.
+// fewer terms than `pick`'s first passage. In that case it has that passage's core, cut at its
+// blank lines if the parts fit and lose no term, and otherwise whole.
 //
 // Matches and `is_boundary` are treated as they are by `pick`. If no match fits the limit, the
 // preview is the text's opening.

@@ -68,17 +68,14 @@ pub fn place(
   proof choosing.growing_keeps_terms(hits, term_count, cores, spans)
   if choosing.count_terms(hits, term_count, spans) >= best.terms { return extents }
 
-  // A preview never shows fewer terms than the best single passage, even if that one crosses a
-  // blank line. The terms are counted last because context may bring in the ones that the cores
-  // lack.
-  crossing = layout.arrange(text, paragraphs, [best.span], limit, context, gap, is_boundary)
-  proof choosing.growing_keeps_terms(
-    hits,
-    term_count,
-    [best.span],
-    crossing.map(extent => extent.span),
-  )
-  crossing
+  // A preview never shows fewer terms than the best single passage, so that's used instead, and
+  // crosses its blank lines if its parts won't do. The terms are counted last because context may
+  // bring in the ones that the cores lack.
+  parts =
+    choosing.part_window(best, hits, term_count, paragraphs, limit, count, gap) else [best.span]
+  instead = layout.arrange(text, paragraphs, parts, limit, context, gap, is_boundary)
+  proof choosing.growing_keeps_terms(hits, term_count, parts, instead.map(extent => extent.span))
+  instead
 }
 
 // Whether the core is the best window, and covers more terms than any that has no part of a blank

@@ -42,6 +42,12 @@ fn main() {
     size,
   )
 
+  // The best window is the whole text, and the cores miss one of its terms, so its parts are tried.
+  var scattered = spaced(size, sentence.size, terms: 1)
+  scattered[0].term = 1
+  scattered[size - 1].term = 2
+  time("a window of a million parts", parted, scattered, parted.size, 2)
+
   // Every match is part of a blank line, whether that's one long one or a million short ones.
   time("one blank line", "\n" + " ".repeat(size) + "\n", spaced(size, 1, terms: 3), 100, 3)
   time("line feeds", "\n".repeat(size), spaced(size, 1, terms: 3), 100, 3)

@@ -13,6 +13,7 @@ distinct terms: 100 passages
 a core for each term: 5000 passages
 a paragraph for each match: 3 passages
 5000 cores among paragraphs: 5000 passages
+a window of a million parts: 1 passages
 one blank line: 1 passages
 line feeds: 1 passages
 list: 1 passages
