@@ -127,6 +127,24 @@ test "a passage doesn't show part of a number, which would be a different number
   expect shown(text, pick(text, matches, limit, context: limit)) == [expected]
 }
 
+test "a line of underscores doesn't lose the match before it" {
+  text = "Signature" + "_".repeat(60)
+  (matches, word) = (search(text, "Signature"), Span { start: 0, end: 9 })
+  passages = preview(text, matches, 64)
+  expect shown(text, passages) == ["0..64 [Signature]" + "_".repeat(55)]
+  expect passages[0].core == word
+  expect pick(text, matches, 64).map(passage => passage.span) == [word]
+}
+
+test "underscores are still part of a word of 40 characters" {
+  text = "Signature" + "_".repeat(31)
+  expect shown(text, preview(text, search(text, "Signature"), 64)) == ["0..40 [{text}]"]
+}
+
+test "a line of underscores doesn't empty the opening" {
+  expect opening_of("_".repeat(80) + "\nHi Ann, thanks", 64) == ["0..64 " + "_".repeat(64)]
+}
+
 const letter: Str = "Hi Ann,\n\nYour refund is on its way.\n\nBob\n\n> Where is my money?"
 
 test "context stops at blank lines, so a short paragraph gives a short preview" {
