@@ -101,3 +101,37 @@ test "no passage cuts a compound of up to 40 characters, whatever its limit and 
     }
   }
 }
+
+// Every character that Unicode files as an underscore, and some with a mark on them.
+const underscores: List<Text> = [
+  "_",
+  "‿",
+  "⁀",
+  "⁔",
+  "︳",
+  "︴",
+  "﹍",
+  "﹎",
+  "﹏",
+  "＿",
+  "_\u{301}",
+  "_\u{2060}",
+]
+
+test "a match beside or between long lines of underscores is shown by both calls" (seed: u32) {
+  var rng = random.new(seed)
+  for _ in 0..10 {
+    name = draw_from(edit rng, ["Signature", "Q4's", "1.5", "½", "не", "カナ", "e\u{301}"])
+    (underscore, size) = (draw_from(edit rng, underscores), rng.between(40, 99))
+    before = underscore.repeat(if rng.chance(0.5) { rng.below(size) } else { 0 })
+    sides: [Text] = [before, underscore.repeat(size)]
+    first = rng.below(2)
+    text = "{sides[first]}{name}{sides[1 - first]}"
+    word = Span { start: sides[first].size, end: sides[first].size + name.size }
+    matches = [Match { term: 0, start: word.start, end: word.end }]
+    limit = name.size + rng.below(40)
+    for passages in [pick(text, matches, limit), preview(text, matches, limit)] {
+      expect passages.flat_map(passage => passage.highlights).map(each => each.span) == [word]
+    }
+  }
+}

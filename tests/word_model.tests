@@ -6,7 +6,7 @@ import random
 data Unit { base: Char, accents: Text }
 
 const letters: Str = "aé"
-const underscores: Str = "_"
+const underscores: Str = "_＿"
 const digits: Str = "1٣½⁶"
 const word_chars: Str = letters + underscores + digits
 const separators: Str = ":,/\u{2044}\u{a0}"
@@ -62,7 +62,9 @@ fn model_boundaries(units: [Unit]) -> List<Size> {
     (start, end) = (ends[word - 1], ends[word])
     if spelled(units[start..end]).char_count() <= 40 { continue }
     for i in start..end {
-      if is_in(units, i, hyphens + separators) and not is_sign(units, i) { cuts.extend([i, i + 1]) }
+      if is_in(units, i, hyphens + separators + underscores) and not is_sign(units, i) {
+        cuts.extend([i, i + 1])
+      }
     }
   }
 
