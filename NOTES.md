@@ -13,7 +13,7 @@ These hold for both `pick` and `preview`, unless they name one.
 5. The order of my matches doesn't matter, apart from the order in which a loop meets terms that matched the same bytes.
 6. Every match that a passage covers is highlighted, and nothing else is.
 7. Each passage from `pick` costs about one sweep over the sorted matches. So does choosing each core of a preview, however large the count.
-8. With the default words, the time grows only in step with the text, even for a megabyte of "a-a-a-…" or "1,1,1,…" with a match at each letter or digit.
+8. With the default words, the time grows only in step with the text, even for a megabyte of "a-a-a-…", "a_a_a_…", "1,1,1,…" or "1/1/1/…" with a match at each letter or digit.
 9. With the default words, no passage or highlight cuts a hyphenated word, a time or a number, as README.md defines them, in a word of up to 40 characters. That takes in "-5", ".5", "1/2", "1½" and digits that no-break spaces group.
 10. A preview, with its gaps, is never longer than my limit.
 11. Unless the count is 0, a preview never shows fewer distinct terms than the best single passage within that limit, even one that crosses a blank line. This wins over the rules about blank lines.
@@ -31,6 +31,7 @@ These hold for both `pick` and `preview`, unless they name one.
 - The default boundary test treats a run of flag emoji as one word. It never cuts just before an accent or an invisible mark, so a space that has one after it stays in the context, along with any leftovers before that.
 - In the default words, a digit may be of any script, even one without spaces, so the Thai "๑๒:๓๐" is one word. A currency sign is any that Unicode files as one.
 - A mark joins even if its neighbor has an accent or an invisible mark on it, and a minus sign opens the text if only such marks come before it. They all count toward a word's 40 characters.
+- An underscore is any character that Unicode files as connector punctuation, such as "＿". In a long word it stands alone even beside an apostrophe.
 - Only "." opens a number, and not the like marks of other languages. A letter of any script stops it, even one without spaces, so the Thai "ม.5" is parted as "Fig.5" is.
 - While a preview's passages grow, each gap counts in full, even between two that will then be joined. The length that this last joining frees isn't offered again.
 - If the boundary test allows no cut just after the leading white space, a text's opening starts at 0, with all of that space, and the space counts toward the limit.

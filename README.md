@@ -130,7 +130,7 @@ A word is a run of letters, digits and underscores. Whatever Unicode files as an
 | A minus sign (`-` or U+2212), with any one currency sign after it | It opens the text or follows white space, `(` or `[`, and a digit comes next. | `-5`, `-$500` |
 | The like marks of other languages | They're inside a word or a number that's spelled with them. | `il·legal`, `１，５００` |
 
-Where a word would come to more than 40 characters (code points), as in a web address or a list, its hyphens, slashes and no-break spaces stand alone, and so does each `:` and `,`. Its other marks, and a minus sign that opens it, still join.
+Where a word would come to more than 40 characters (code points), as in a web address, a list or a line to sign on, its hyphens, underscores, slashes and no-break spaces stand alone, and so does each `:` and `,`. Its other marks, and a minus sign that opens it, still join.
 
 No simple rule suits every text, and these have limits. If you need more, bring your own test as `is_boundary`. It can call `is_word_boundary` for the cases that it leaves alone.
 - **A passage can still leave out what changes a word's meaning.** Two hyphens, an en dash and an em dash part words, so "non–refundable" with an en dash can show as "refundable". So can a "non-refundable" that's part of a word of more than 40 characters. The minus in "x=-5", "-.5" or "$-5" isn't part of the number, and nor is the currency sign in "$5".
@@ -174,7 +174,7 @@ The default boundary test always ends and never panics. With that test, cutting 
 
 ## What's only tested
 
-- **The default word rules.** Examples cover each rule, and every pair of ASCII characters is tried. tests/word_rules.tests tries every character beside letters and digits, and lists the marks that join them and the scripts that don't. tests/word_model.tests compares drawn text with a slow model of the rules for hyphens, signs and long words. tests/compounds.tests checks that no passage or highlight cuts a drawn hyphenated word, time or number of up to 40 characters, and that a match in a longer one is found.
+- **The default word rules.** Examples cover each rule, and every pair of ASCII characters is tried. tests/word_rules.tests tries every character beside letters and digits, and lists the marks that join them and the scripts that don't. tests/word_model.tests compares drawn text with a slow model of the rules for hyphens, signs and long words. tests/compounds.tests checks that no passage or highlight cuts a drawn hyphenated word, time or number of up to 40 characters, and that a match in a longer one, or beside a line of underscores, is found.
 - **How much context is added.** The proofs would allow none at all. Drawn cases check that it takes all the room that it may and that each side gets its half, and which spaces and marks it drops.
 - **Which passages a preview has,** beyond the rules above: the choice of its cores, what's joined, how context is shared, the opening, when step 5 is used, and whether it parts its window. So it isn't proved that its passages show different terms, that it ever shows more terms than one passage would, or that it shows anything when nothing matched. tests/preview_model.tests compares them with a model that tries every word-aligned window. That's also the check that a text with no blank line is untouched by the rules about them.
 - **That the order of the matches doesn't matter to a preview.** Drawn cases shuffle and repeat them.

@@ -336,8 +336,8 @@ pub fn Passage.pieces<Term: Key + Copy>(self) -> List<Piece<Term>> {
 // The default test for word boundaries. A word is a run of letters, digits and underscores, with
 // their accents, and "don't", "non-refundable", "12:30", "-$1,000.50", ".5", "1/2" and "1½" are
 // each one word. Any other character stands alone, as does each one in a script without spaces,
-// such as Chinese or Thai, and each hyphen, colon, comma, slash and no-break space in a word of
-// more than 40 characters. It never splits an emoji.
+// such as Chinese or Thai, and each hyphen, underscore, colon, comma, slash and no-break space in a
+// word of more than 40 characters. It never splits an emoji.
 pub fn is_word_boundary(text: Str, at: Size) -> Bool {
   claim never panics
   claim terminates

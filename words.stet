@@ -8,8 +8,8 @@ type Role = letter | digit | katakana | connector | attached | flag_half | other
 // How two characters are tied together. A `loose` tie gives way in a word that's too long.
 type Tie = apart | loose | firm
 
-// A word of more characters than this is likely to be a list or a web address. If it stayed whole,
-// a match in it would be widened past the caller's limit, and lost.
+// A word of more characters than this is likely to be a list, a web address or a line to sign on.
+// If it stayed whole, a match in it would be widened past the caller's limit, and lost.
 const longest_compound = 40
 
 // Returns whether a passage may start or end at byte `at`.
@@ -34,24 +34,31 @@ fn tie_at(text: Str, at: Size) -> Tie {
   if at == 0 { return :apart }
 
   // Returning before the search backward keeps a long run of accents from taking quadratic time.
-  if role(next) == :attached { return :firm }
+  next_role = role(next)
+  if next_role == :attached { return :firm }
   (previous, previous_at) = base_before(text, at) else {
     return if starts_grapheme(text[..at + next_size], at) { :apart } else { :firm }
   }
 
-  if is_same_word(role(previous), role(next)) { return :firm }
-  if is_link(text, previous, previous_at, at) { return tie_of(previous) }
-  if is_link(text, next, at, at + next_size) { return tie_of(next) }
+  previous_role = role(previous)
+  if is_same_word(previous_role, next_role)
+      or is_link(text, previous, previous_at, at)
+      or is_link(text, next, at, at + next_size) {
+    is_loose = gives_way(previous, previous_role) or gives_way(next, next_role)
+    return if is_loose { :loose } else { :firm }
+  }
+
   if is_in_sign(text, previous, previous_at, at) { return :firm }
-  if previous == '.' and role(next) == :digit and opens_number(text, previous_at) { return :firm }
+  if previous == '.' and next_role == :digit and opens_number(text, previous_at) { return :firm }
 
   // This keeps CR LF and joined emoji whole. It's given just the two neighbors, because it would
   // otherwise read back through a whole run of emoji.
   if starts_grapheme(text[previous_at..at + next_size], at - previous_at) { :apart } else { :firm }
 }
 
-fn tie_of(link: Char) -> Tie {
-  if is_hyphen(link) or is_separator(link) { :loose } else { :firm }
+// Whether this character stands alone in a word that's too long.
+fn gives_way(char: Char, its_role: Role) -> Bool {
+  its_role == :connector or is_hyphen(char) or is_separator(char)
 }
 
 // Whether the word around `at` would be too long if all its ties held. It stops counting as soon as

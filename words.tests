@@ -109,6 +109,11 @@ test "in a long word, the hyphens and separators stand alone, and the other mark
   expect divided("1,1\u{600},{twos}") == "1|,|1\u{600},|{twos}"
 }
 
+test "in a long word, each underscore stands alone, even beside an apostrophe" {
+  twos = "2".repeat(40)
+  expect divided("a__b'_\u{301}{twos}") == "a|_|_|b'|_\u{301}|{twos}"
+}
+
 test "a mark of any kind belongs to its letter, and the word goes on after it" {
   mark = each("\u{301}", "\u{93e}", "\u{20dd}", "\u{2060}", "\u{ff9e}", "\u{ff9f}", "🏻", "🏿")
   expect divided("a{mark}b {mark}c") == "a{mark}b| {mark}|c"

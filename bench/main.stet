@@ -53,6 +53,8 @@ fn main() {
   time_repeated("ties", "a ", 100)
   time_compound("list", "1,")
   time_compound("hyphens", "a-")
+  time_compound("slashes", "1/")
+  time_compound("underscores", "_")
   time_compound("hyphens with accents", "a\u{301}-\u{301}")
 
   // When windows tie, each passage costs a whole sweep. That's slower when the terms come in no

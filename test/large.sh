@@ -20,6 +20,8 @@ emoji: 10 passages
 ties: 100 passages
 list: 1 passages
 hyphens: 1 passages
+slashes: 1 passages
+underscores: 1 passages
 hyphens with accents: 1 passages
 ties of 8 terms: 100 passages
 ties of distinct terms: 50 passages
