@@ -40,3 +40,41 @@ END
 release_count pick Risk Risk.fee
 release_count pick Int 1
 release_count preview Risk Risk.fee
+
+# This takes every argument from outside, and cuts out all that it's given, as markup does.
+release_markup() {
+  call=$1 type=$2 term=$3 more_arguments=$4
+  release <<END
+import local/excerpts { Match }
+
+fn cut_out(text: Str, matches: [Match<$type>], sizes: [Size; 4]) -> Int {
+  claim never panics
+  claim terminates
+
+  passages = excerpts.$call(text, matches, sizes[0], sizes[1], sizes[2]$more_arguments)
+  for passage in passages {
+    _ = passage.core.of(text)
+    _ = passage.span.of(text)
+    for piece in passage.pieces() {
+      match piece {
+        :plain(span) => _ = span.of(text)
+        :highlighted(highlight) => _ = highlight.span.of(text)
+      }
+    }
+  }
+
+  passages.size
+}
+
+fn main() {
+  matches = [Match<$type> { term: $term, start: 4, end: 7 }]
+  Console.print("{cut_out("The fee is late.", matches, [40, 3, 10, 3])}")
+}
+END
+}
+
+at_spaces="is_boundary: (whole, at) => whole[at] == ' ' or whole[at - 1] == ' '"
+release_markup pick Text '"fee"' ""
+release_markup pick "(Int, Bool)" "(1, false)" ", $at_spaces"
+release_markup preview "(Int, Bool)" "(1, false)" ", gap: sizes[3]"
+release_markup preview Str '"fee"' ", gap: sizes[3], $at_spaces"
