@@ -17,7 +17,7 @@ These hold for both `pick` and `preview`, unless they name one.
 9. With the default words, no passage or highlight cuts a hyphenated word, a time or a number, as README.md defines them, in a word of up to 40 characters. That takes in "-5", ".5", "1/2", "1½" and digits that no-break spaces group.
 10. A preview, with its gaps, is never longer than my limit.
 11. Unless the count is 0, a preview never shows fewer distinct terms than the best single passage within that limit, even one that crosses a blank line. This wins over the rules about blank lines.
-12. A program that brings its own boundary test can still be proved.
+12. A program that brings its own boundary test can still be proved. A program can also prove that its own call never panics, and be released with that claim.
 13. Neither context nor joining ever brings any part of a blank line into a preview's passage. A blank line is a line feed, then any spaces, tabs or carriage returns, then another line feed.
 14. A text with no blank line gets the preview that it would if there were no rules about blank lines.
 15. A preview crosses a blank line only as the text's opening, or when the best window's parts won't do, as step 5 of README.md defines them.

@@ -167,10 +167,16 @@ The default boundary test always ends and never panics. With that test, cutting 
 
 - Where the default test puts boundaries is only tested.
 - The rules are proved for Int terms, with a test that may put boundaries anywhere. They're also proved for Text terms with the default test, apart from `pick`'s rules about the order of the matches and `pieces()`. proved.stet makes those calls.
-- Other terms, such as variants, run the same code. To have a rule proved for them, claim it of your function that calls `pick` or `preview`.
+- Other terms, such as variants, run the same code. To have a rule proved for them, claim it of your function that calls `pick` or `preview`. That includes `claim never panics`.
 - The proofs are about a boundary test that changes nothing and uses no port. With one that keeps a cache, say, the same code runs, but the rules above aren't proved.
 - They assume the claims of std and unicode, and that memory doesn't run out.
 - A `Passage` or a `Span` that you build yourself isn't covered. `of` checks as it runs that a span fits the text that you give it. Some of the package's other indexes and ranges keep their run-time checks too, though the proofs show that `pick` and `preview` never fail them.
+
+### If your program forbids panics
+
+`claim never panics` on your own function can be proved and released, for either call and for cutting out its passages and pieces with `of`. The two lines that forbid panics in a whole file ask for more than the package gives:
+- **With `must not panic`,** you can't call `pick`, `preview` or `is_word_boundary` at all, even from a function with that claim. Use the claim in place of that line.
+- **With `must only panic explicitly`,** you can call `pick` and `preview`, but can't use `of` on what they return, as the examples above do. In place of `span.of(text)`, write `text.slice(span.start, span.end) else panic("the span came from this text")`.
 
 ## What's only tested
 
@@ -180,6 +186,6 @@ The default boundary test always ends and never panics. With that test, cutting 
 - **That the order of the matches doesn't matter to a preview.** Drawn cases shuffle and repeat them.
 - **The order in which a loop meets `terms`,** which `==` ignores. Drawn cases check that shuffling the matches only reorders terms that matched exactly the same bytes.
 - **Cost.** test/large.sh checks that the benchmark finishes within a minute, which would catch quadratic work for one passage, but not a small slowdown. test/large_previews.sh does the same for previews, including one of 5,000 cores and one of a million paragraphs.
-- **That a program which adds the package can be proved.** slow/importer.sh proves one that calls `pick` and one that calls `preview`, with boundary tests that keep state and use a port. It takes over a minute, so run it by hand, from the project's top.
+- **That a program which adds the package can be proved.** slow/importer.sh proves one that calls `pick` and one that calls `preview`, with boundary tests that keep state and use a port. slow/never_panics.sh releases programs that claim never to panic, with several types of term, and one with `must only panic explicitly`. Each script takes minutes, so run them by hand, from the project's top.
 
 Apart from the proofs, tests/model.tests compares `pick` with a model that tries every word-aligned window, with the default boundary test and with drawn ones.

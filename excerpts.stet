@@ -392,6 +392,7 @@ fn widened_hits<Term: Key + Copy>(
 }
 
 fn number_terms<Term: Key + Copy>(matches: [Match<Term>]) -> (List<Hit>, List<Term>) {
+  proved require every each in matches { 0 <= each.start <= each.end <= Size.largest() }
   claim result.1 == distinct_terms(matches)
   claim every hit in result.0 {
     any each in matches { stands_for(hit, each, result.1) }

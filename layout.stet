@@ -110,7 +110,15 @@ fn share_context(
   }
 
   // Each passage is counted with a gap after it, and the last one's is given back.
-  var unused = limit + gap - extents.sum(extent => extent.span.size() + gap)
+  var unused = limit + gap
+  for done, extent in extents {
+    // With `sum` in place of this loop, an importer can't prove that it doesn't overflow.
+    invariant unused == limit + gap - length_with_gaps(extents[..done], gap)
+    invariant unused >= length_with_gaps(extents[done..], gap)
+
+    unused -= extent.span.size() + gap
+  }
+
   for i in 0..extents.size {
     invariant 0 <= unused == limit + gap - length_with_gaps(extents, gap)
     invariant are_in_order(extents)

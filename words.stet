@@ -68,11 +68,17 @@ fn is_in_long_word(text: Str, at: Size) -> Bool {
 
   var before = text[..at], after = text[at..], count = 0
   while count <= longest_compound and before.next_back() is not none {
+    // The package's own proof finds this invariant, but an importer's doesn't.
+    invariant before.size <= text.size and before == text[..before.size]
+
     count += 1
     if tie_at(text, before.size) == :apart { break }
   }
 
   while count <= longest_compound and after.next_char() is not none {
+    // An importer needs this one too.
+    invariant after.size <= text.size and after == text[text.size - after.size..]
+
     count += 1
     if tie_at(text, text.size - after.size) == :apart { break }
   }

@@ -78,3 +78,23 @@ release_markup pick Text '"fee"' ""
 release_markup pick "(Int, Bool)" "(1, false)" ", $at_spaces"
 release_markup preview "(Int, Bool)" "(1, false)" ", gap: sizes[3]"
 release_markup preview Str '"fee"' ", gap: sizes[3], $at_spaces"
+
+# README.md gives this way to cut out a span, to a program that forbids guards in its own code.
+release <<'END'
+must only panic explicitly
+
+import local/excerpts { Match, Span }
+
+fn cut(text: Str, span: Span) -> Str {
+  text.slice(span.start, span.end) else panic("the span came from this text")
+}
+
+fn main() {
+  text = "Clause 1 is void."
+  matches = [Match { term: "1", start: 7, end: 8 }]
+  picked = excerpts.pick(text, matches, limit: 40)
+  for passage in excerpts.preview(text, matches, limit: 40) {
+    if picked.any(other => other.core == passage.core) { Console.print(cut(text, passage.core)) }
+  }
+}
+END
