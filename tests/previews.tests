@@ -162,9 +162,31 @@ test "a blank line may have other white space in it, and a single line break par
     == ["13..39 The [refund] is\r\non its way."]
 }
 
-test "context drops leading punctuation at a blank line, as it does at a neighbor" {
-  text = "Well\n\n... and so on"
-  expect shown(text, preview(text, search(text, "so"), 60)) == ["10..19 and [so] on"]
+test "a paragraph keeps the punctuation that opens it, but not its leading white space" {
+  (text, query, limit, expected) = each(
+    ("Well\n\n... and so on", "so", 60, "6..19 ... and [so] on"),
+    ("Run this:\n\n! grep refund file", "refund", 160, "11..29 ! grep [refund] file"),
+    (
+      "Hi\n\n  ... and the refund is late.\n\nBob",
+      "refund",
+      60,
+      "6..33 ... and the [refund] is late.",
+    ),
+  )
+
+  expect shown(text, preview(text, search(text, query), limit)) == [expected]
+}
+
+test "context that stops short of a paragraph's very start still drops leading punctuation" {
+  text = "Hi\n\n  ... and the refund"
+  expect shown(text, preview(text, search(text, "refund"), 60, context: 13))
+    == ["10..24 and the [refund]"]
+}
+
+test "pick takes no notice of a paragraph's start" {
+  text = "Run this:\n\n! grep refund file"
+  expect shown(text, pick(text, search(text, "refund"), 160, context: 7))
+    == ["13..29 grep [refund] file"]
 }
 
 test "neighbors with a blank line between them aren't joined, however close" {
