@@ -166,7 +166,7 @@ test "context has no spaces at its ends, and opens with no marks whose word is c
   }
 }
 
-fn draw_punctuated(edit rng: random.Rng) -> Text {
+pub fn draw_punctuated(edit rng: random.Rng) -> Text {
   var text = ""
   for _ in 0..rng.below(12) { text.push("aa(.?)    "[rng.below(10)]) }
   text

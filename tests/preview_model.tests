@@ -162,10 +162,11 @@ fn PreviewCase.join(self, edit passages: List<Modeled>) {
 // The first edge from `low` on, and then past any spaces and marks that a cut left over.
 fn PreviewCase.start_from(self, low: Int, core_start: Size) -> Size {
   edge = @case.edges.filter(at => at >= low)[0]
+  is_start = edge == 0 or @blank_lines.any(line => line.end == edge)
   var tidy = edge
   for at in edge..core_start {
     byte = @case.text[at]
-    if byte.is_space() { tidy = at + 1 } else if edge == 0 or not ".,;:!?)]".has(byte) { break }
+    if byte.is_space() { tidy = at + 1 } else if is_start or not ".,;:!?)]".has(byte) { break }
   }
 
   if @case.edges.has(tidy) { tidy } else { edge }
@@ -263,6 +264,28 @@ test "context holds no part of a blank line" (seed: u32) {
       expect not drawn.meets_blank_line(passage.core.end, passage.span.end)
     }
   }
+}
+
+test "a paragraph previews as it would if it were the whole text, and whole if there's room" (
+  seed: u32,
+) {
+  var rng = random.new(seed)
+  for _ in 0..40 {
+    before = ["Hi.\n\n", "\n\n", "Hi\r\n \t\r\n", "Hi\n\n\n"][rng.below(4)]
+    (lead, rest) = (model.draw_punctuated(edit rng), model.draw_punctuated(edit rng))
+    paragraph = "{lead}#{rest}"
+    (limit, context) = if rng.chance(0.3) { (99, 99) } else { (rng.between(1, 24), rng.below(14)) }
+    alone = shown_around(paragraph, lead.size, limit, context)
+    expect shown_around("{before}{paragraph}\n\nBob", before.size + lead.size, limit, context)
+      == alone
+    if limit == 99 { expect alone == [paragraph.trim()] }
+  }
+}
+
+// Returns the passages' text, for a match of one byte.
+fn shown_around(text: Str, at: Size, limit: Size, context: Size) -> List<Text> {
+  preview(text, [Match { term: 0, start: at, end: at + 1 }], limit, context: context)
+    .map(passage => copy passage.span.of(text))
 }
 
 test "a core crosses a blank line only to show more terms than any one paragraph could" (
