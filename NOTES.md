@@ -27,7 +27,7 @@ These hold for both `pick` and `preview`, unless they name one.
 - If several matches are bad, the failure names the one with the lowest offsets.
 - Passages from `pick` may touch. In a preview they'd be joined, even with a gap of 0. Highlights that only touch stay separate.
 - A match that a passage's edge cuts through isn't highlighted or counted there.
-- Context drops the spaces at its outer ends, and leading punctuation that closed a word which was cut off, if the boundary test allows a cut there. That punctuation is each run of `.,;:!?)]` that a space follows, with or without a space before it. It stays if the context reaches the very start of the text.
+- Context drops the spaces at its outer ends, and leading punctuation that closed a word which was cut off, if the boundary test allows a cut there. That punctuation is each run of `.,;:!?)]` that a space follows, with or without a space before it. It stays if the context reaches the very start of the text, or in a preview, of a paragraph. That start comes before any indent, so the context needs room for the indent too, though it isn't shown.
 - The default boundary test treats a run of flag emoji as one word. It never cuts just before an accent or an invisible mark, so a space that has one after it stays in the context, along with any leftovers before that.
 - In the default words, a digit may be of any script, even one without spaces, so the Thai "๑๒:๓๐" is one word. A currency sign is any that Unicode files as one.
 - A mark joins even if its neighbor has an accent or an invisible mark on it, and a minus sign opens the text if only such marks come before it. They all count toward a word's 40 characters.
@@ -37,4 +37,3 @@ These hold for both `pick` and `preview`, unless they name one.
 - If the boundary test allows no cut just after the leading white space, a text's opening starts at 0, with all of that space, and the space counts toward the limit.
 - Terms that context brings in count toward rule 11, but not toward whether the best window's parts will do.
 - If every match that fits the limit holds part of a blank line, once it's widened to whole words, the preview shows the best window of those, and not the opening.
-- Context that reaches back to a blank line drops leading punctuation there, as it does at a neighbor, so a paragraph that opens with "... and" shows from "and".

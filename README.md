@@ -105,7 +105,7 @@ Each passage keeps within its paragraph, apart from the text's opening and the e
    - Of the candidates within the share, the one with the most new terms wins, then the shortest, then the earliest.
 2. **Unbroken text wins a tie.** Take the best window within the whole limit, as `pick` ranks them, of those that hold no part of a blank line. If it covers at least as many terms as those cores do together, it alone is used instead.
 3. **Neighbors are joined** if there's no more than a gap's length of text between them, and no blank line. They become one passage, with that text, whose core runs from the first core's start to the last one's end.
-4. **Context is added,** in the text's order. Each passage is offered the preview's unused length, divided by the number of passages still to grow, itself included. It grows as it would in `pick` if its limit were its length plus that offer, and stops at its neighbors and at blank lines. So a short paragraph may give a short preview. Then neighbors are joined again.
+4. **Context is added,** in the text's order. Each passage is offered the preview's unused length, divided by the number of passages still to grow, itself included. It grows as it would in `pick` if its limit were its length plus that offer, and stops at its neighbors and at blank lines. So a short paragraph may give a short preview. If it reaches a paragraph's very start, it keeps the punctuation there, as it does at the text's start. Then neighbors are joined again.
 5. **A preview never shows fewer terms than the best single passage,** even if that one crosses a blank line. If the passages so far show fewer than `pick`'s first for the whole limit, its core is used instead, in parts if they'll do:
    - Take the matches inside that window, widened to whole words, leaving out any that holds part of a blank line. In each paragraph, the shortest window that holds all of its matches is a part.
    - Going in the text's order, skip any part that adds no term to the earlier ones.

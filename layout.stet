@@ -127,13 +127,15 @@ fn share_context(
     before = extents[i].span
     free_start = if i > 0 { extents[i - 1].span.end } else { 0 }
     free_end = if i + 1 < extents.size { extents[i + 1].span.start } else { text.size }
+    origin = paragraphs.around(before.start).start
     room = Span {
-      start: max(max(free_start, paragraphs.around(before.start).start), before.start - context),
+      start: max(max(free_start, origin), before.start - context),
       end: min(min(free_end, paragraphs.around(before.end).end), before.end + context),
     }
 
     offer = unused / (extents.size - i)
-    extents[i].span = surroundings.grow(text, before, room, before.size() + offer, is_boundary)
+    extents[i].span =
+      surroundings.grow(text, before, room, origin, before.size() + offer, is_boundary)
     unused -= extents[i].span.size() - before.size()
   }
 }

@@ -49,7 +49,7 @@ pub fn add_context(
       end: min(free_end, core.end + context),
     }
 
-    taken[place] = grow(text, core, room, limit, is_boundary)
+    taken[place] = grow(text, core, room, origin: 0, limit, is_boundary)
     grown.push(taken[place])
   }
 
@@ -61,15 +61,17 @@ pub fn add_context(
 pub fn opening(text: Str, limit: Size, is_boundary: fn(Str, Size) -> Bool) -> Span {
   claim result.size() <= limit and is_whole_words(text, result, is_boundary)
 
-  start = start_between(text, 0, text.size, is_boundary)
+  start = start_between(text, 0, text.size, origin: 0, is_boundary)
   Span { start, end: end_between(text, start, min(text.size, start + limit), is_boundary) }
 }
 
 // Each side is offered half of the spare length, and then whatever the other side didn't use.
+// `origin` is where the text or the paragraph starts, so punctuation that's there closed no word.
 pub fn grow(
   text: Str,
   core: Span,
   room: Span,
+  origin: Size,
   limit: Size,
   is_boundary: fn(Str, Size) -> Bool,
 ) -> Span {
@@ -79,20 +81,28 @@ pub fn grow(
   claim if is_whole_words(text, core, is_boundary) { is_whole_words(text, result, is_boundary) }
 
   half = (limit - core.size()) / 2
-  fair_start = start_between(text, max(room.start, core.start - half), core.start, is_boundary)
+  fair_start =
+    start_between(text, max(room.start, core.start - half), core.start, origin, is_boundary)
   end = end_between(text, core.end, min(room.end, fair_start + limit), is_boundary)
-  Span { start: start_between(text, max(room.start, end - limit), core.start, is_boundary), end }
+  start = start_between(text, max(room.start, end - limit), core.start, origin, is_boundary)
+  Span { start, end }
 }
 
 // Returns the earliest good place to start in low..=high, where `high` is an edge.
-fn start_between(text: Str, low: Size, high: Size, is_boundary: fn(Str, Size) -> Bool) -> Size {
+fn start_between(
+  text: Str,
+  low: Size,
+  high: Size,
+  origin: Size,
+  is_boundary: fn(Str, Size) -> Bool,
+) -> Size {
   proved require low <= high, text.is_boundary(high)
   claim low <= result <= high
   claim result == high or is_aligned(text, result, is_boundary)
 
   var at = low
   while at < high and not is_edge(text, at, is_boundary) { at += 1 }
-  tidy = high - without_leftovers(text[at..high], is_cut: at > 0).size
+  tidy = high - without_leftovers(text[at..high], is_cut: at > origin).size
   if is_edge(text, tidy, is_boundary) { tidy } else { at }
 }
 
