@@ -61,7 +61,7 @@ for term in ["invoice", "pay"] {
 
 After two sorts, each passage costs at most one sweep over the matches, with a heap for those in the current window. In bench/main.stet, a million shuffled matches take about 0.2 s for one passage and 0.5 s for a thousand. When the best windows tie, as they do in repetitive text or a search for one word, each passage takes a whole sweep. There it adds about 10 ms if three terms take turns, 25 ms if eight come in no pattern, and 30 to 40 ms if a long window holds thousands. That's the slowest case that was found, and not a limit. So asking for every passage can take quadratic time: all 40,000 matches of one word take about 6 s. If you don't trust the text, keep `count` small.
 
-With the default words, finding the boundaries takes time in step with the text. It's slowest in a long list or hyphenated word: a megabyte of "1,1,1,…" or "a-a-a-…", with a match at each digit or letter, takes 1 to 2 s, and up to about 3 s in other scripts.
+With the default words, finding the boundaries takes time in step with the text. It's slowest in a long list, hyphenated word or line of underscores: a megabyte of "1,1,1,…", "a-a-a-…" or "___…", with a match at each digit, letter or underscore, takes 1 to 2 s, and up to about 3 s in other scripts.
 
 ## `preview`
 
@@ -110,13 +110,15 @@ Each passage keeps within its paragraph, apart from the text's opening and the e
    - Take the matches inside that window, widened to whole words, leaving out any that holds part of a blank line. In each paragraph, the shortest window that holds all of its matches is a part.
    - Going in the text's order, skip any part that adds no term to the earlier ones.
    - If the remaining parts cover all the window's terms, and fit the count and, with their gaps, the limit, they're the cores. Otherwise the window is the one core, blank lines and all.
-   - Either way, context is added as in step 4. Even so, **another choice could sometimes fit more terms.**
+   - Either way, context is added as in step 4.
+
+Even so, **another choice could sometimes fit more terms, and a larger count can show fewer,** since it makes each core's share smaller.
 
 A passage's `terms` and `highlights` come from every match that it finally covers. So unlike in `pick`, it may have a term that its core lacks.
 
 **If there's no match, or none fits the limit, the preview is the text's opening.** That starts after any leading white space, if the boundary test allows a cut there. It runs as far as the limit allows, across blank lines and whatever the context, and ends as context does. Its core is the whole of it, and it has no terms. If it would be empty, there are no passages.
 
-After the same two sorts, one pass over the text for its blank lines, and one or two sweeps for the best single passage, choosing each core costs about one sweep, however large the count. In bench/previews.stet, a million shuffled matches take 0.3 to 0.5 s for three cores, or about 0.2 s more if each is in a paragraph of its own. If each has a term of its own, each further core adds about 50 ms. There are never more cores than terms.
+After the same two sorts, one pass over the text for its blank lines, and one or two sweeps for the best single passage, choosing each core costs about one sweep, however large the count. In bench/previews.stet, a million shuffled matches take 0.3 to 0.5 s for three cores, or about 0.2 s more if each is in a paragraph of its own. If each has a term of its own, each further core adds about 50 ms. There are never more cores than terms, but if there are many terms, **a huge count makes a preview take quadratic time:** a core for each of 5,000 terms takes about 1 s, and for each of 20,000 about 20 s. If you don't trust the search, keep `count` small.
 
 ## The default words
 
@@ -134,6 +136,9 @@ Where a word would come to more than 40 characters (code points), as in a web ad
 
 No simple rule suits every text, and these have limits. If you need more, bring your own test as `is_boundary`. It can call `is_word_boundary` for the cases that it leaves alone.
 - **A passage can still leave out what changes a word's meaning.** Two hyphens, an en dash and an em dash part words, so "non–refundable" with an en dash can show as "refundable". So can a "non-refundable" that's part of a word of more than 40 characters. The minus in "x=-5", "-.5" or "$-5" isn't part of the number, and nor is the currency sign in "$5".
+- **A minus after a quote can be lost,** so `"-500 overdue"` can show as `500 overdue"`.
+- **An address can be cut at its points,** so "bank.example.evil.test" can show as "bank.example".
+- **A passage can leave a right-to-left override open,** which could reverse what you print after it.
 - **A match can still be lost in a word that's longer than your limit.** A list or a hyphenated word of up to 40 characters stays whole, though that may be more than 40 bytes. So does a longer one that only other marks join, such as "1.2.3.…".
 - **There's no dictionary,** so a passage can cut a Chinese or Thai word of several characters.
 
@@ -182,7 +187,7 @@ The default boundary test always ends and never panics. With that test, cutting 
 
 - **The default word rules.** Examples cover each rule, and every pair of ASCII characters is tried. tests/word_rules.tests tries every character beside letters and digits, and lists the marks that join them and the scripts that don't. tests/word_model.tests compares drawn text with a slow model of the rules for hyphens, signs and long words. tests/compounds.tests checks that no passage or highlight cuts a drawn hyphenated word, time or number of up to 40 characters, and that a match in a longer one, or beside a line of underscores, is found.
 - **How much context is added.** The proofs would allow none at all. Drawn cases check that it takes all the room that it may and that each side gets its half, and which spaces and marks it drops.
-- **Which passages a preview has,** beyond the rules above: the choice of its cores, what's joined, how context is shared, the opening, when step 5 is used, and whether it parts its window. So it isn't proved that its passages show different terms, that it ever shows more terms than one passage would, or that it shows anything when nothing matched. tests/preview_model.tests compares them with a model that tries every word-aligned window. That's also the check that a text with no blank line is untouched by the rules about them.
+- **Which passages a preview has,** beyond the rules above: the choice of its cores, what's joined, how context is shared, the opening, when step 5 is used, and whether it parts its window. So it isn't proved that its passages show different terms, that it ever shows more terms than one passage would, or that it shows anything when nothing matched. tests/preview_model.tests compares them with a model that tries every word-aligned window. That's also the check that a text with no blank line is untouched by the rules about them. Drawn cases also check that no passage runs paragraphs together if it could be cut between them, and that a paragraph previews as it would if it were the whole text.
 - **That the order of the matches doesn't matter to a preview.** Drawn cases shuffle and repeat them.
 - **The order in which a loop meets `terms`,** which `==` ignores. Drawn cases check that shuffling the matches only reorders terms that matched exactly the same bytes.
 - **Cost.** test/large.sh checks that the benchmark finishes within a minute, which would catch quadratic work for one passage, but not a small slowdown. test/large_previews.sh does the same for previews, including one of 5,000 cores and one of a million paragraphs.
