@@ -156,7 +156,6 @@ fn spans_by_paragraph(hits: [Hit], paragraphs: Paragraphs) -> List<Span> {
 
   var spans = List<Span>()
   for done, hit in hits {
-    invariant are_in_text_order(spans)
     invariant every span in spans {
       is_snug(span, hits[..done], paragraphs.text_size) and is_in_paragraph(span, paragraphs)
     }

@@ -67,11 +67,12 @@ internal proof fn results_agree<Term: Key + Copy>(
 
   cores_agree(text, a, b, limit, count, first, second, min(first.size, second.size), is_boundary)
   prove first.size == second.size by {
+    // Whichever is longer, its next core was left for the other to choose.
     if first.size < second.size {
       prove is_left(text, second[first.size].core, limit, first, is_boundary)
     }
 
-    // Whichever is longer, its next core was left for the other to choose.
+    // The same goes the other way round.
     if second.size < first.size {
       prove is_left(text, first[second.size].core, limit, second, is_boundary)
     }
