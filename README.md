@@ -179,7 +179,7 @@ The default boundary test always ends and never panics. With that test, cutting 
 
 ### If your program forbids panics
 
-`claim never panics` on your own function can be proved and released, for either call and for cutting out its passages and pieces with `of`. The two lines that forbid panics in a whole file ask for more than the package gives:
+`claim never panics` on your own function can be proved and released, for either call and for cutting out its passages and pieces with `of`. That's been tried with the default words and with the sample test above. The two lines that forbid panics in a whole file ask for more than the package gives:
 - **With `must not panic`,** you can't call `pick`, `preview` or `is_word_boundary` at all, even from a function with that claim. Use the claim in place of that line.
 - **With `must only panic explicitly`,** you can call `pick` and `preview`, but can't use `of` on what they return, as the examples above do. In place of `span.of(text)`, write `text.slice(span.start, span.end) else panic("the span came from this text")`.
 
