@@ -1,58 +1,23 @@
-import excerpts { BadMatch, Match, Passage, pick }
-import text_search
-
-fn search(text: Str, query: Str) -> List<Match<Text>> {
-  query.words().list().flat_map(word => {
-    text_search.find_all(text, word)
-      .map(at => Match<Text> { term: word, start: at.start, end: at.end })
-  })
-}
-
-fn shown(text: Str, passages: [Passage<Text>]) -> List<Text> {
-  passages.map(passage => copy passage.span.of(text))
-}
-
-fn marked(text: Str, passage: Passage<Text>) -> Text {
-  var output = ""
-  for piece in passage.pieces() {
-    match piece {
-      :plain(span) => output.add(span.of(text))
-      :highlighted(highlight) => output.add("[{highlight.span.of(text)}]")
-    }
-  }
-
-  output
-}
-
-// Gives each range a term of its own, and returns each passage's start, end and marked text.
-fn preview(
-  text: Str,
-  ranges: [(Int, Int)],
-  limit: Size,
-  context: Size = 0,
-) -> List<(Size, Size, Text)> {
-  matches = ranges.map(((start, end)) => Match { term: "{start}", start, end })
-  pick(text, matches, limit, context: context)
-    .map(passage => (passage.span.start, passage.span.end, marked(text, passage)))
-}
+import excerpts { BadMatch, Match, pick }
+import ./helpers { marked, search, shown, texts_of }
 
 const mail: Str = "The invoice is late. Please pay the invoice by Friday, or a late fee applies."
 
 test "the first passage is the shortest of those with the most terms" {
   matches = search(mail, "invoice late pay")
-  expect shown(mail, pick(mail, matches, 80)) == ["invoice is late. Please pay"]
-  expect shown(mail, pick(mail, matches, 27)) == ["invoice is late. Please pay"]
+  expect texts_of(mail, pick(mail, matches, 80)) == ["invoice is late. Please pay"]
+  expect texts_of(mail, pick(mail, matches, 27)) == ["invoice is late. Please pay"]
 }
 
 test "a tie goes to the earlier passage" {
   passages = pick(mail, search(mail, "invoice late pay"), 26, count: 9)
-  expect shown(mail, passages) == ["invoice is late", "pay the invoice", "late"]
+  expect texts_of(mail, passages) == ["invoice is late", "pay the invoice", "late"]
   expect passages[1].terms == Set.of(["pay", "invoice"])
 }
 
 test "a match is widened to its word before it's measured" {
   text = "unpaid or paid"
-  expect shown(text, pick(text, search(text, "pai"), 6, count: 9)) == ["paid", "unpaid"]
+  expect texts_of(text, pick(text, search(text, "pai"), 6, count: 9)) == ["paid", "unpaid"]
 }
 
 test "a word or a number isn't cut at a mark that its language spells it with" {
@@ -69,7 +34,7 @@ test "a word or a number isn't cut at a mark that its language spells it with" {
   )
 
   text = "a {word} b"
-  expect shown(text, pick(text, search(text, part), 80)) == [word]
+  expect texts_of(text, pick(text, search(text, part), 80)) == [word]
 }
 
 test "a match in text without spaces isn't widened to its neighbors, and so lost" {
@@ -81,43 +46,47 @@ test "a match in text without spaces isn't widened to its neighbors, and so lost
     ("ᨠᨡᨢᨣᨤᨥᨦᨧᨨᨩ", "ᨣ"),
   )
 
-  expect shown(text, pick(text, search(text, query), 20)) == [query]
+  expect texts_of(text, pick(text, search(text, query), 20)) == [query]
+}
+
+// Gives each range a term of its own, and shows what `pick` returns.
+fn picked(text: Str, ranges: [(Int, Int)], limit: Size, context: Size = 0) -> List<Text> {
+  matches = ranges.map(((start, end)) => Match { term: "{start}", start, end })
+  shown(text, pick(text, matches, limit, context: context))
 }
 
 const deposit: Str = "The non-refundable deposit is due."
 
 test "a match isn't shown without the rest of its hyphenated word" {
-  expect preview(deposit, [(8, 18), (19, 26)], each(22, 40))
-    == [(4, 26, "[non-refundable] [deposit]")]
-  expect preview(deposit, [(8, 18), (19, 26)], 21) == [(19, 26, "[deposit]")]
+  expect picked(deposit, [(8, 18), (19, 26)], each(22, 40)) == ["4..26 [non-refundable] [deposit]"]
+  expect picked(deposit, [(8, 18), (19, 26)], 21) == ["19..26 [deposit]"]
 }
 
 test "context takes all of a hyphenated word, a signed number or a time, or none of it" {
-  expect preview(deposit, [(19, 26)], 40, context: 14) == [(19, 34, "[deposit] is due.")]
-  expect preview(deposit, [(19, 26)], 40, context: 15)
-    == [(4, 34, "non-refundable [deposit] is due.")]
+  expect picked(deposit, [(19, 26)], 40, context: 14) == ["19..34 [deposit] is due."]
+  expect picked(deposit, [(19, 26)], 40, context: 15) == ["4..34 non-refundable [deposit] is due."]
 
   balance = "Balance: -$500 overdue"
-  expect preview(balance, [(15, 22)], 40, context: 5) == [(15, 22, "[overdue]")]
-  expect preview(balance, [(15, 22)], 40, context: 6) == [(9, 22, "-$500 [overdue]")]
+  expect picked(balance, [(15, 22)], 40, context: 5) == ["15..22 [overdue]"]
+  expect picked(balance, [(15, 22)], 40, context: 6) == ["9..22 -$500 [overdue]"]
 
-  expect preview("12:30 today", [(6, 11)], 40, context: 4) == [(6, 11, "[today]")]
-  expect preview("1'000 francs", [(6, 12)], 40, context: 4) == [(6, 12, "[francs]")]
+  expect picked("12:30 today", [(6, 11)], 40, context: 4) == ["6..11 [today]"]
+  expect picked("1'000 francs", [(6, 12)], 40, context: 4) == ["6..12 [francs]"]
 }
 
 test "a match in a web address isn't widened to all of it, and so lost" {
   text = "see how-to-chase-an-overdue-invoice-and-keep-the-customer"
-  expect preview(text, [(28, 35)], 20) == [(28, 35, "[invoice]")]
+  expect picked(text, [(28, 35)], 20) == ["28..35 [invoice]"]
 }
 
 test "a match in a long list isn't widened to the whole list, and so lost" {
   text = "ids 1,2,3,4,5,6,7,8,9,10,11,12,13,14,15,16,17,18"
-  expect preview(text, [(25, 27)], 20) == [(25, 27, "[11]")]
+  expect picked(text, [(25, 27)], 20) == ["25..27 [11]"]
 }
 
 test "a match that's too long is left out, and doesn't spoil the others" {
   text = "unpaid or paid"
-  expect shown(text, pick(text, search(text, "pai"), 5, count: 9)) == ["paid"]
+  expect texts_of(text, pick(text, search(text, "pai"), 5, count: 9)) == ["paid"]
   expect pick(text, search(text, "pai"), 3).is_empty()
 }
 
@@ -127,7 +96,7 @@ test "the caller can say what a word is" {
     whole[at] == ' ' or whole[at - 1] == ' '
   })
 
-  expect shown(text, passages) == ["a/b.txt,"]
+  expect texts_of(text, passages) == ["a/b.txt,"]
 }
 
 test "each match is highlighted as a whole word" {
@@ -224,7 +193,7 @@ test "context drops any kind of space at its ends, unless the caller's test forb
     at == space.size + 2 or at == space.size + 5
   })
 
-  expect shown(padded, around_pay) == [padded]
+  expect texts_of(padded, around_pay) == [padded]
 }
 
 test "the better passage gets the words between two, and a match in its context is highlighted" {

@@ -1,27 +1,5 @@
 import excerpts { BadMatch, Match, Passage, Span, pick, preview }
-import text_search
-
-fn search(text: Str, query: Str) -> List<Match<Text>> {
-  query.words().list().flat_map(word => {
-    text_search.find_all(text, word)
-      .map(at => Match<Text> { term: word, start: at.start, end: at.end })
-  })
-}
-
-// Returns each passage's range, and its text with the highlights in brackets.
-fn shown(text: Str, passages: [Passage<Text>]) -> List<Text> {
-  passages.map(passage => {
-    var line = "{passage.span.start}..{passage.span.end} "
-    for piece in passage.pieces() {
-      match piece {
-        :plain(span) => line.add(span.of(text))
-        :highlighted(highlight) => line.add("[{highlight.span.of(text)}]")
-      }
-    }
-
-    line
-  })
-}
+import ./helpers { search, shown }
 
 const mail: Str = "The invoice is overdue. I sent the overdue invoice twice. We met last week, and "
   + "your refund is on its way."
