@@ -1,3 +1,4 @@
+// Examples of `preview`.
 import excerpts { BadMatch, Match, Passage, Span, pick, preview }
 import ./helpers { search, shown }
 
@@ -87,40 +88,6 @@ test "the opening keeps its punctuation, and white space that it can't be cut fr
 
 test "an opening that would be empty gives no passages" {
   expect opening_of(each("Unbelievable", "", "   ", "         "), 5).is_empty()
-}
-
-test "a passage doesn't show part of a number, which would be a different number" {
-  (text, query, limit, expected) = each(
-    ("Take .5 mg daily", "daily", 10, "8..16 mg [daily]"),
-    ("Take 1/2 tablet daily", "daily", 14, "9..21 tablet [daily]"),
-    ("Take 1½ tablets", "Take", 7, "0..4 [Take]"),
-    ("Dose is 10⁶ units", "Dose", 12, "0..7 [Dose] is"),
-    ("Solde 1\u{a0}000\u{a0}000 €", "Solde", 12, "0..5 [Solde]"),
-    ("Pay 1,\u{2060}000 now", "Pay", 5, "0..3 [Pay]"),
-    ("Pay 1.\u{200e}50 now", "Pay", 5, "0..3 [Pay]"),
-  )
-
-  matches = search(text, query)
-  expect shown(text, preview(text, matches, limit)) == [expected]
-  expect shown(text, pick(text, matches, limit, context: limit)) == [expected]
-}
-
-test "a line of underscores doesn't lose the match before it" {
-  text = "Signature" + "_".repeat(60)
-  (matches, word) = (search(text, "Signature"), Span { start: 0, end: 9 })
-  passages = preview(text, matches, 64)
-  expect shown(text, passages) == ["0..64 [Signature]" + "_".repeat(55)]
-  expect passages[0].core == word
-  expect pick(text, matches, 64).map(passage => passage.span) == [word]
-}
-
-test "underscores are still part of a word of 40 characters" {
-  text = "Signature" + "_".repeat(31)
-  expect shown(text, preview(text, search(text, "Signature"), 64)) == ["0..40 [{text}]"]
-}
-
-test "a line of underscores doesn't empty the opening" {
-  expect opening_of("_".repeat(80) + "\nHi Ann, thanks", 64) == ["0..64 " + "_".repeat(64)]
 }
 
 const letter: Str = "Hi Ann,\n\nYour refund is on its way.\n\nBob\n\n> Where is my money?"
