@@ -1,6 +1,6 @@
 // Examples of `pick`.
-import excerpts { BadMatch, Match, pick }
-import ./helpers { marked, search, texts_of }
+import excerpts { BadMatch, Match, Span, pick }
+import ./helpers { marked, search, shown, texts_of }
 
 const mail: Str = "The invoice is late. Please pay the invoice by Friday, or a late fee applies."
 
@@ -46,6 +46,18 @@ test "matches that overlap share a highlight, and those that only touch don't" {
   passage = copy pick(text, search(text, "東京 京都 の 図"), 80)[0]
   expect marked(text, passage) == "[東京都][の]地[図]"
   expect passage.highlights[0].terms == Set.of(["東京", "京都"])
+}
+
+test "a match that a passage's edge cuts isn't highlighted or counted" {
+  text = "pay the late fee"
+  matches = [
+    Match<Text> { term: "pay", start: 0, end: 3 },
+    Match<Text> { term: "late fee", start: 8, end: 16 },
+  ]
+
+  passages = pick(text, matches, 12, context: 12)
+  expect shown(text, passages) == ["0..12 [pay] the late"]
+  expect passages[0].core == Span { start: 0, end: 3 } and passages[0].terms == Set.of(["pay"])
 }
 
 test "a loop meets terms word by word, and not in the order that their matches arrived" {

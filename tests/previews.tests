@@ -37,6 +37,16 @@ test "a match that's longer than the share is shown if it fits the limit" {
   expect shown(mail, preview(mail, mail_matches(), 6)) == ["85..91 [refund]"]
 }
 
+test "a larger count can show fewer terms" {
+  text = "Pay the late fee, or else we will have to close your old account."
+  matches = search(text, "Pay the late fee close your old account")
+  expect shown(text, preview(text, matches, 41, count: 2))
+    == ["0..16 [Pay] [the] [late] [fee]", "42..64 [close] [your] [old] [account]"]
+
+  expect shown(text, preview(text, matches, 41, count: 3))
+    == ["0..20 [Pay] [the] [late] [fee], or", "48..65 [your] [old] [account]."]
+}
+
 test "by default, context fills the limit" {
   expect shown(mail, preview(mail, mail_matches(), 50))
     == ["31..57 the [overdue] [invoice] twice.", "80..101 your [refund] is on its"]
@@ -99,6 +109,12 @@ test "context stops at blank lines, so a short paragraph gives a short preview" 
 
 test "what context can't use at a blank line goes to its other side" {
   expect shown(letter, preview(letter, search(letter, "way"), 20)) == ["21..35 is on its [way]."]
+}
+
+test "room that the last paragraph can't use doesn't go back to an earlier passage" {
+  text = "We do not refund deposits.\n\nBob"
+  expect shown(text, preview(text, search(text, "refund Bob"), 19))
+    == ["10..16 [refund]", "28..31 [Bob]"]
 }
 
 test "a blank line may have other white space in it, and a single line break parts nothing" {
@@ -199,6 +215,25 @@ test "the best window is used whole if its parts don't fit the count or the limi
   expect payment_preview(97, gap: 4).map(passage => passage.span) == [window]
 }
 
+test "terms in more paragraphs than the count are shown as one passage" {
+  matches = search(letter, "Ann refund Bob money")
+  expect preview(letter, matches, 160, count: 3).map(passage => (passage.span, passage.core))
+    == [(Span { start: 0, end: 62 }, Span { start: 3, end: 61 })]
+
+  expect preview(letter, matches, 160, count: 4).map(each => (each.span.start, each.span.end))
+    == [(0, 7), (9, 35), (37, 40), (42, 62)]
+}
+
+test "a part that adds no term is skipped, though it would fit" {
+  text = "We waive the fee for any invoice that is paid by cheque.\n\nNo cheque?\n\n"
+    + "Interest is due monthly, and so is the tax."
+  passages = preview(text, search(text, "waive cheque Interest tax"), 112)
+  expect passages.map(passage => (passage.span, passage.core)) == [
+    (Span { start: 0, end: 56 }, Span { start: 3, end: 55 }),
+    (Span { start: 70, end: 113 }, Span { start: 70, end: 112 }),
+  ]
+}
+
 test "no core crosses a blank line for a term that context brings in" {
   text = "pay now\n\n1 2 invoices"
   passages = preview(text, search(text, "pay now 1 2 invoices"), 22, count: 2)
@@ -224,6 +259,15 @@ test "a match isn't lost because the caller's words run across a blank line" {
   })
 
   expect shown(letter, passages) == ["3..13 [Ann,\n\nYour]"]
+}
+
+test "a test that cuts at line breaks too keeps the match beside a blank line" {
+  text = "Hi Ann,\n\nRefund sent. We met last week, so please pay the invoice."
+  passages = preview(text, search(text, "Refund invoice"), 40, is_boundary: (whole, at) => {
+    " \t\r\n".has(whole[at - 1]) or " \t\r\n".has(whole[at])
+  })
+
+  expect shown(text, passages) == ["9..24 [Refund] sent. We", "50..66 pay the [invoice.]"]
 }
 
 test "the opening runs across blank lines" {

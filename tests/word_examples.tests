@@ -101,3 +101,14 @@ test "a line of underscores doesn't empty the opening" {
   expect shown(text, preview(text, List<Match<Text>>(), 64, context: 0))
     == ["0..64 " + "_".repeat(64)]
 }
+
+// README.md names these among the limits of the default words.
+test "a passage can cut an address, lose a minus after a quote, or part a mixed number" {
+  (text, query, limit, expected) = each(
+    ("Sign in at bank.example.evil.test now", "Sign", 23, "0..23 [Sign] in at bank.example"),
+    ("It says \"-500 overdue\"", "overdue", 12, "10..22 500 [overdue]\""),
+    ("Take 1 1/2 tablets", "Take", 7, "0..6 [Take] 1"),
+  )
+
+  expect shown(text, preview(text, search(text, query), limit)) == [expected]
+}
