@@ -1,7 +1,8 @@
 // Compares `preview` with a model that follows README.md, and tries every word-aligned window.
 import excerpts { Match, Passage, Span, preview }
 import random
-import ./model { Case, draw_case }
+import ./cases { draw_case, picked }
+import ./model { Case }
 
 data PreviewCase { case: Case, count: Size, gap: Size, blank_lines: List<Span> }
 
@@ -236,7 +237,7 @@ test "a preview fits its limit, and shows as many terms as the best single passa
   for drawn in draw_previews(seed) {
     spans = drawn.previewed().map(passage => passage.span)
     expect spans.size <= drawn.count and drawn.length(spans) <= drawn.case.limit
-    for best in drawn.case.picked(min(drawn.count, 1)) {
+    for best in picked(drawn.case, min(drawn.count, 1)) {
       expect drawn.terms_in(spans) >= best.terms.size
     }
   }
@@ -272,7 +273,7 @@ test "a paragraph previews as it would if it were the whole text, and whole if t
   var rng = random.new(seed)
   for _ in 0..40 {
     before = ["Hi.\n\n", "\n\n", "Hi\r\n \t\r\n", "Hi\n\n\n"][rng.below(4)]
-    (lead, rest) = (model.draw_punctuated(edit rng), model.draw_punctuated(edit rng))
+    (lead, rest) = (cases.draw_punctuated(edit rng), cases.draw_punctuated(edit rng))
     paragraph = "{lead}#{rest}"
     (limit, context) = if rng.chance(0.3) { (99, 99) } else { (rng.between(1, 24), rng.below(14)) }
     alone = shown_around(paragraph, lead.size, limit, context)
@@ -296,7 +297,7 @@ test "a core crosses a blank line only to show more terms than any one paragraph
     for passage in passages {
       core = passage.core
       if passage.terms.is_empty() or not drawn.meets_blank_line(core.start, core.end) { continue }
-      expect passages.size == 1 and core == drawn.case.picked(1)[0].core
+      expect passages.size == 1 and core == picked(drawn.case, 1)[0].core
       for other in drawn.case.windows() {
         expect drawn.meets_blank_line(other.start, other.end)
           or drawn.terms_in([other]) < passage.terms.size
