@@ -1,11 +1,11 @@
 // Chooses the cores of a preview, which share one limit and each show something new.
 part proofs/choosing
 
+import ./hits { Hit, ending_in, has_term, is_snug, is_sorted_by_end, terms_in }
 import ./paragraphs { Paragraphs }
-import ./ranking { ending_in, is_snug }
 import ./span { Span, are_apart, are_in_text_order }
 import ./starts { Starts }
-import ./sweep { Hit, Window, best_window_using, has_term, is_sorted_by_end, terms_in }
+import ./sweep { Window, best_window_using }
 
 // Returns up to `count` cores, in the text's order. They fit the limit with a gap between each two,
 // and hold no part of a blank line. `best` is the best window within the limit, wherever it is.

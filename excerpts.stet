@@ -7,12 +7,13 @@ pub module
 part proofs/excerpts, proofs/highlights, proofs/order
 
 import ./choosing
+import ./hits { Hit, ending_in, is_sorted_by_end, is_sorted_by_start, terms_in }
 import ./paragraphs { meets_blank_line }
 import ./previewing
 import ./ranking
 import ./span
 import ./surroundings
-import ./sweep { Hit }
+import ./sweep
 import ./widening { is_whole_words }
 import ./words
 
@@ -364,7 +365,7 @@ fn widened_hits<Term: Key + Copy>(
   is_boundary: fn(Str, Size) -> Bool,
 ) -> (List<Hit>, List<Term>) {
   proved require every each in matches { 0 <= each.start <= each.end <= text.size }
-  claim sweep.is_sorted_by_end(result.0) and every hit in result.0 { hit.term < result.1.size }
+  claim is_sorted_by_end(result.0) and every hit in result.0 { hit.term < result.1.size }
   claim every hit in result.0 { hit.span.start < hit.span.end <= text.size }
   claim every hit in result.0 { widening.is_whole_characters(text, hit.span) }
   claim every hit in result.0 { is_whole_words(text, hit.span, is_boundary) }
@@ -372,7 +373,7 @@ fn widened_hits<Term: Key + Copy>(
   claim are_widened(text, matches, result.0, result.1, is_boundary)
   claim every window: Span {
     if is_whole_words(text, window, is_boundary) {
-      sweep.terms_in(result.0, result.1.size, window) == terms_covered(matches, window)
+      terms_in(result.0, result.1.size, window) == terms_covered(matches, window)
     }
   }
 
@@ -381,7 +382,7 @@ fn widened_hits<Term: Key + Copy>(
   widening.widen(text, edit hits, is_boundary)
   prove every window: Span {
     if is_whole_words(text, window, is_boundary) {
-      sweep.terms_in(hits, terms.size, window) == terms_covered(matches, window)
+      terms_in(hits, terms.size, window) == terms_covered(matches, window)
     }
   } by {
     widening.keeps_terms(text, narrow, hits, terms.size, window, is_boundary)
@@ -434,7 +435,7 @@ fn passage_at<Term: Key + Copy>(
   hits: [Hit],
   terms: [Term],
 ) -> Passage<Term> {
-  proved require sweep.is_sorted_by_end(hits)
+  proved require is_sorted_by_end(hits)
   proved require every hit in hits { hit.term < terms.size and hit.span.start < hit.span.end }
   claim result.span == shown and result.core == core
   claim marks_hits_in(shown, result.highlights, hits, terms)
@@ -447,17 +448,17 @@ fn passage_at<Term: Key + Copy>(
 
 // Returns the hits that the span covers, sorted by their starts.
 fn hits_inside(hits: [Hit], shown: Span) -> List<Hit> {
-  proved require sweep.is_sorted_by_end(hits), every hit in hits { hit.span.start < hit.span.end }
-  claim widening.is_sorted_by_start(result) and are_inside(result, hits, shown)
+  proved require is_sorted_by_end(hits), every hit in hits { hit.span.start < hit.span.end }
+  claim is_sorted_by_start(result) and are_inside(result, hits, shown)
 
-  var inside = ranking.ending_in(hits, shown).filter(hit => shown.covers(hit.span))
+  var inside = ending_in(hits, shown).filter(hit => shown.covers(hit.span))
   inside.sort_by_int(hit => hit.span.start)
   inside
 }
 
 // Gives each hit a highlight, which it shares with any that it overlaps.
 fn highlights_of<Term: Key + Copy>(hits: [Hit], terms: [Term]) -> List<Highlight<Term>> {
-  proved require widening.is_sorted_by_start(hits)
+  proved require is_sorted_by_start(hits)
   proved require every hit in hits { hit.term < terms.size and hit.span.start < hit.span.end }
   claim marks_hits(result, hits, terms)
 

@@ -1,10 +1,11 @@
 // Decides where a preview's passages are.
 import ./choosing { terms_in_any }
+import ./hits { Hit, is_sorted_by_end, terms_in }
 import ./layout { Extent, adds_at_most, are_in_order, length_with_gaps }
 import ./paragraphs { Paragraphs, meets_blank_line }
 import ./span { Span }
 import ./surroundings
-import ./sweep { Hit, Window, best_window, is_sorted_by_end, is_unbeaten, terms_in }
+import ./sweep { best_window }
 import ./widening { is_whole_characters, is_whole_words }
 
 // Returns up to `count` passages in the text's order, or the text's opening if no hit fits.

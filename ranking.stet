@@ -1,8 +1,9 @@
 // Picks several windows that don't overlap.
 part proofs/ranking
 
+import ./hits { Hit, ending_in, is_snug, is_sorted_by_end, terms_in }
 import ./span { Span, are_apart }
-import ./sweep { Hit, Window, best_window, holds_off, is_sorted_by_end, is_unbeaten, terms_in }
+import ./sweep { Window, best_window, holds_off, is_unbeaten }
 
 // A stretch of the text that no chosen window touches, and the best window in it.
 data Gap { span: Span, best: Window }
@@ -104,27 +105,7 @@ fn add_gap(edit gaps: Heap<Gap>, span: Span, hits: [Hit], term_count: Size, limi
   gaps.push(Gap { span, best }, has_better_window)
 }
 
-// Returns the hits whose last byte is in the span.
-pub fn ending_in(hits: [Hit], span: Span) -> [Hit] {
-  proved require is_sorted_by_end(hits)
-  claim is_sorted_by_end(result)
-  claim every hit in result { hits.has(hit) and span.start < hit.span.end <= span.end }
-  claim every hit in hits {
-    if span.start < hit.span.end <= span.end { result.has(hit) }
-  }
-
-  rest = hits[hits.partition_point(hit => hit.span.end <= span.start)..]
-  rest[..rest.partition_point(hit => hit.span.end <= span.end)]
-}
-
 // The claims above are written in terms of these definitions.
-
-// Whether the span runs from the start of a hit to the end of one, within the limit.
-pub spec fn is_snug(span: Span, hits: [Hit], limit: Int) -> Bool {
-  0 < span.end - span.start <= limit
-    and (any hit in hits { hit.span.start == span.start })
-    and any hit in hits { hit.span.end == span.end }
-}
 
 // Whether no span that fits, and overlaps none of the windows that are taken, is better than
 // `best`.

@@ -1,11 +1,9 @@
 // The minimal-window sweep. It knows nothing about text or words.
 part proofs/sweep
 
+import ./hits { Hit, has_term, is_sorted_by_end, terms_in }
 import ./span { Span }
 import ./starts { Starts }
-
-// A match whose term has been replaced by a number.
-pub data Hit { term: Size, span: Span }
 
 // `terms` counts the distinct terms that have a hit wholly inside the span.
 pub data Window { span: Span, terms: Size }
@@ -99,25 +97,8 @@ pub fn best_window(hits: [Hit], term_count: Size, from: Size, limit: Size) -> Wi
 
 // The claims above are written in terms of these definitions.
 
-pub spec fn is_sorted_by_end(hits: [Hit]) -> Bool {
-  every j in 0..hits.size {
-    every i in 0..j { hits[i].span.end <= hits[j].span.end }
-  }
-}
-
 pub spec fn fits(span: Span, from: Int, limit: Int) -> Bool {
   from <= span.start and span.end - span.start <= limit
-}
-
-pub spec fn has_term(hits: [Hit], term: Int, span: Span) -> Bool {
-  any hit in hits {
-    hit.term == term and span.start <= hit.span.start and hit.span.end <= span.end
-  }
-}
-
-// The number of distinct terms that have a hit wholly inside the span.
-pub spec fn terms_in(hits: [Hit], term_count: Int, span: Span) -> Int {
-  range_list(0, term_count).count(term => has_term(hits, term, span))
 }
 
 // Whether a span that covers this many terms is no better than `best`.

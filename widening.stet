@@ -1,6 +1,6 @@
 // Widens hits to whole words.
+import ./hits { Hit, is_sorted_by_end, is_sorted_by_start, terms_in }
 import ./span { Span }
-import ./sweep { Hit, has_term, is_sorted_by_end, terms_in }
 
 // Whether a passage may start or end at byte `at`. The text's own ends always qualify and the
 // middle of a character never does, so the caller's test isn't asked about those.
@@ -160,12 +160,6 @@ pub spec fn is_edge_after(
   at <= edge <= text.size
     and is_aligned(text, edge, is_boundary)
     and every inside in at..edge { not is_aligned(text, inside, is_boundary) }
-}
-
-pub spec fn is_sorted_by_start(hits: [Hit]) -> Bool {
-  every j in 0..hits.size {
-    every i in 0..j { hits[i].span.start <= hits[j].span.start }
-  }
 }
 
 // A window of whole words holds a widened hit just when it holds the hit itself.

@@ -20,7 +20,7 @@ proof fn numbering_keeps_terms<Term: Key + Copy>(
     each.start == each.end or any hit in hits { stands_for(hit, each, distinct_terms(matches)) }
   }
 
-  claim sweep.terms_in(hits, distinct_terms(matches).size, window) == terms_covered(matches, window)
+  claim terms_in(hits, distinct_terms(matches).size, window) == terms_covered(matches, window)
 }
 
 // What the ranking found about windows and hits holds of the caller's passages and matches.
@@ -39,7 +39,7 @@ proof fn ranks_carry_over<Term: Key + Copy>(
   require every window in windows { window.terms == terms_covered(matches, window.span) }
   require every window: Span {
     if is_whole_words(text, window, is_boundary) {
-      sweep.terms_in(hits, term_count, window) == terms_covered(matches, window)
+      terms_in(hits, term_count, window) == terms_covered(matches, window)
     }
   }
 

@@ -1,0 +1,50 @@
+// Matches as the search sees them, and which of them lie in a span.
+import ./span { Span }
+
+// A match whose term has been replaced by a number.
+pub data Hit { term: Size, span: Span }
+
+// Returns the hits whose last byte is in the span.
+pub fn ending_in(hits: [Hit], span: Span) -> [Hit] {
+  proved require is_sorted_by_end(hits)
+  claim is_sorted_by_end(result)
+  claim every hit in result { hits.has(hit) and span.start < hit.span.end <= span.end }
+  claim every hit in hits {
+    if span.start < hit.span.end <= span.end { result.has(hit) }
+  }
+
+  rest = hits[hits.partition_point(hit => hit.span.end <= span.start)..]
+  rest[..rest.partition_point(hit => hit.span.end <= span.end)]
+}
+
+// The claims above are written in terms of these definitions.
+
+pub spec fn is_sorted_by_end(hits: [Hit]) -> Bool {
+  every j in 0..hits.size {
+    every i in 0..j { hits[i].span.end <= hits[j].span.end }
+  }
+}
+
+pub spec fn is_sorted_by_start(hits: [Hit]) -> Bool {
+  every j in 0..hits.size {
+    every i in 0..j { hits[i].span.start <= hits[j].span.start }
+  }
+}
+
+pub spec fn has_term(hits: [Hit], term: Int, span: Span) -> Bool {
+  any hit in hits {
+    hit.term == term and span.start <= hit.span.start and hit.span.end <= span.end
+  }
+}
+
+// The number of distinct terms that have a hit wholly inside the span.
+pub spec fn terms_in(hits: [Hit], term_count: Int, span: Span) -> Int {
+  range_list(0, term_count).count(term => has_term(hits, term, span))
+}
+
+// Whether the span runs from the start of a hit to the end of one, within the limit.
+pub spec fn is_snug(span: Span, hits: [Hit], limit: Int) -> Bool {
+  0 < span.end - span.start <= limit
+    and (any hit in hits { hit.span.start == span.start })
+    and any hit in hits { hit.span.end == span.end }
+}
