@@ -1,7 +1,7 @@
 // Chooses the cores of a preview, which share one limit and each show something new.
 part proofs/choosing
 
-import ./hits { Hit, ending_in, has_term, is_snug, is_sorted_by_end, terms_in }
+import ./hits { Hit, covered_by, ending_in, has_term, is_snug, is_sorted_by_end, terms_in }
 import ./paragraphs { Paragraphs }
 import ./span { Span, are_apart, are_in_text_order }
 import ./starts { Starts }
@@ -127,10 +127,10 @@ pub fn part_window(
 
   claim if result is some(cores) { window.terms <= terms_in_any(hits, term_count, cores) }
 
-  inside = ending_in(hits, window.span)
-    .filter(hit => window.span.covers(hit.span) and paragraphs.is_unbroken(hit.span))
+  inside = covered_by(hits, window.span).filter(hit => paragraphs.is_unbroken(hit.span))
 
   var cores = List<Span>(), room = Int(limit), is_covered = List.filled(term_count, false)
+  prove every hit in inside { hits.has(hit) }
   for part in spans_by_paragraph(inside, paragraphs) {
     if ending_in(inside, part).all(hit => is_covered[hit.term]) { continue }
     if cores.size == count or part.size() > room { return none }
@@ -200,8 +200,12 @@ fn mark_terms(edit is_covered: [Bool], hits: [Hit], span: Span) {
     is_covered[term] == ((old is_covered)[term] or has_term(hits, term, span))
   }
 
-  for hit in ending_in(hits, span) {
-    if span.covers(hit.span) { is_covered[hit.term] = true }
+  for hit in covered_by(hits, span) {
+    invariant every each in hits {
+      if span.covers(each.span) { is_covered[each.term] or _rest.remaining().has(each) }
+    }
+
+    is_covered[hit.term] = true
   }
 }
 

@@ -7,7 +7,7 @@ pub module
 part proofs/excerpts, proofs/highlights, proofs/order
 
 import ./choosing
-import ./hits { Hit, ending_in, is_sorted_by_end, is_sorted_by_start, terms_in }
+import ./hits { Hit, are_inside, covered_by, is_sorted_by_end, is_sorted_by_start, terms_in }
 import ./paragraphs { meets_blank_line }
 import ./previewing
 import ./ranking
@@ -451,7 +451,7 @@ fn hits_inside(hits: [Hit], shown: Span) -> List<Hit> {
   proved require is_sorted_by_end(hits), every hit in hits { hit.span.start < hit.span.end }
   claim is_sorted_by_start(result) and are_inside(result, hits, shown)
 
-  var inside = ending_in(hits, shown).filter(hit => shown.covers(hit.span))
+  var inside = covered_by(hits, shown).list()
   inside.sort_by_int(hit => hit.span.start)
   inside
 }

@@ -17,6 +17,38 @@ pub fn ending_in(hits: [Hit], span: Span) -> [Hit] {
   rest[..rest.partition_point(hit => hit.span.end <= span.end)]
 }
 
+// Returns the hits that are wholly inside the span. It's an iterator so that counting their terms
+// copies nothing.
+pub fn covered_by(hits: [Hit], span: Span) -> Covered {
+  proved require is_sorted_by_end(hits), every hit in hits { hit.span.start < hit.span.end }
+  claim is_sorted_by_end(result.remaining()) and are_inside(result.remaining(), hits, span)
+
+  Covered { rest: ending_in(hits, span), span }
+}
+
+pub type Covered { rest: [Hit], span: Span }
+
+pub spec fn Covered.remaining(self) -> [Hit] {
+  opaque
+
+  @rest.filter(hit => @span.covers(hit.span))
+}
+
+pub Covered is Iterator {
+  fn next(edit self) -> Hit? {
+    claim if result is some(hit) {
+      (old self).remaining() == [hit] + @remaining()
+    } else {
+      (old self).remaining().is_empty()
+    }
+
+    at = try @rest.find_where(hit => @span.covers(hit.span))
+    hit = @rest[at]
+    @rest = @rest[at + 1..]
+    hit
+  }
+}
+
 // The claims above are written in terms of these definitions.
 
 pub spec fn is_sorted_by_end(hits: [Hit]) -> Bool {
@@ -28,6 +60,13 @@ pub spec fn is_sorted_by_end(hits: [Hit]) -> Bool {
 pub spec fn is_sorted_by_start(hits: [Hit]) -> Bool {
   every j in 0..hits.size {
     every i in 0..j { hits[i].span.start <= hits[j].span.start }
+  }
+}
+
+// Whether `inside` has just the hits that the span covers.
+pub spec fn are_inside(inside: [Hit], hits: [Hit], span: Span) -> Bool {
+  (every hit in inside { hits.has(hit) and span.covers(hit.span) }) and every hit in hits {
+    if span.covers(hit.span) { inside.has(hit) }
   }
 }
 

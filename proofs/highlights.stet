@@ -33,13 +33,6 @@ spec fn are_widened<Term: Key + Copy>(
     }
 }
 
-// Whether `inside` has just the hits that the window covers.
-spec fn are_inside(inside: [Hit], hits: [Hit], window: Span) -> Bool {
-  (every hit in inside { hits.has(hit) and window.covers(hit.span) }) and every hit in hits {
-    if window.covers(hit.span) { inside.has(hit) }
-  }
-}
-
 // Whether the window runs from the start of a hit to the end of one, and can't be cut in two
 // without cutting a hit.
 spec fn is_run(window: Span, hits: [Hit]) -> Bool {
