@@ -6,7 +6,7 @@ pub module
 
 part proofs/excerpts, proofs/highlights, proofs/order
 
-import ./choosing
+import ./counting
 import ./hits { Hit, are_inside, covered_by, is_sorted_by_end, is_sorted_by_start, terms_in }
 import ./paragraphs { meets_blank_line }
 import ./previewing

@@ -61,6 +61,10 @@ pub spec fn Paragraphs.is_clear(self, start: Int, end: Int) -> Bool {
   every line in @blank_lines { max(line.start, start) >= min(line.end, end) }
 }
 
+pub spec fn is_in_paragraph(span: Span, paragraphs: Paragraphs) -> Bool {
+  span.end <= paragraphs.text_size and paragraphs.is_clear(span.start, span.end)
+}
+
 spec fn are_rising(lines: [Span]) -> Bool {
   every j in 0..lines.size {
     every i in 0..j {

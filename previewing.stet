@@ -1,8 +1,10 @@
 // Decides where a preview's passages are.
-import ./choosing { terms_in_any }
+import ./choosing
+import ./counting { count_terms, growing_keeps_terms, terms_in_any }
 import ./hits { Hit, is_sorted_by_end, terms_in }
 import ./layout { Extent, adds_at_most, are_in_order, length_with_gaps }
 import ./paragraphs { Paragraphs, meets_blank_line }
+import ./parting
 import ./span { Span }
 import ./surroundings
 import ./sweep { best_window }
@@ -66,16 +68,16 @@ pub fn place(
   cores = choosing.choose_cores(hits, term_count, paragraphs, best, limit, count, gap)
   extents = layout.arrange(text, paragraphs, cores, limit, context, gap, is_boundary)
   spans = extents.map(extent => extent.span)
-  proof choosing.growing_keeps_terms(hits, term_count, cores, spans)
-  if choosing.count_terms(hits, term_count, spans) >= best.terms { return extents }
+  proof growing_keeps_terms(hits, term_count, cores, spans)
+  if count_terms(hits, term_count, spans) >= best.terms { return extents }
 
   // A preview never shows fewer terms than the best single passage, so that's used instead, and
   // crosses its blank lines if its parts won't do. The terms are counted last because context may
   // bring in the ones that the cores lack.
   parts =
-    choosing.part_window(best, hits, term_count, paragraphs, limit, count, gap) else [best.span]
+    parting.part_window(best, hits, term_count, paragraphs, limit, count, gap) else [best.span]
   instead = layout.arrange(text, paragraphs, parts, limit, context, gap, is_boundary)
-  proof choosing.growing_keeps_terms(hits, term_count, parts, instead.map(extent => extent.span))
+  proof growing_keeps_terms(hits, term_count, parts, instead.map(extent => extent.span))
   instead
 }
 

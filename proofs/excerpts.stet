@@ -80,5 +80,5 @@ proof fn shown_terms_carry_over<Term: Key + Copy>(
     any passage in passages { passage.span.covers(core) }
   }
 
-  claim choosing.terms_in_any(hits, terms.size, cores) <= terms_shown(matches, passages)
+  claim counting.terms_in_any(hits, terms.size, cores) <= terms_shown(matches, passages)
 }

@@ -1,5 +1,5 @@
-// The lemmas behind the proof that keeping to paragraphs loses no term that one of them could show.
-part of choosing
+// The lemma behind the proof that keeping to paragraphs loses no term that one of them could show.
+part of paragraph_sweep
 
 // A span that's within a paragraph, and covers one of that paragraph's hits but no earlier one,
 // covers only hits that were swept with it.
@@ -27,17 +27,5 @@ proof fn sweeping_a_paragraph(
     if span.covers(hit.span) and hit.term < term_count { terms_in(swept, term_count, span) > 0 }
   } by {
     prove has_term(swept, range_list(0, term_count)[hit.term], span)
-  }
-}
-
-// Spans that hold the cores cover every term that those do.
-pub proof fn growing_keeps_terms(hits: [Hit], term_count: Int, cores: [Span], spans: [Span]) {
-  require every core in cores {
-    any span in spans { span.covers(core) }
-  }
-
-  claim terms_in_any(hits, term_count, cores) <= terms_in_any(hits, term_count, spans)
-  claim every core in cores {
-    terms_in(hits, term_count, core) <= terms_in_any(hits, term_count, spans)
   }
 }
