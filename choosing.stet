@@ -3,7 +3,7 @@ import ./counting { mark_terms, terms_in_any }
 import ./hits { Hit, ending_in, has_term, is_snug, is_sorted_by_end, terms_in }
 import ./paragraph_sweep { best_in_paragraphs }
 import ./paragraphs { Paragraphs, is_in_paragraph }
-import ./span { Span, are_apart, are_in_text_order }
+import ./span { Span, are_apart, are_in_text_order, length_with_gaps }
 import ./starts { Starts }
 import ./sweep { Window }
 
@@ -27,7 +27,7 @@ pub fn choose_cores(
   claim result.size <= count and are_in_text_order(result)
   claim every core in result { paragraphs.is_clear(core.start, core.end) }
   claim every core in result { is_snug(core, hits, limit) }
-  claim result.sum(core => core.end - core.start + gap) <= limit + gap
+  claim length_with_gaps(result, gap) <= limit + gap
   claim every span: Span {
     if span.size() <= limit and is_in_paragraph(span, paragraphs) {
       terms_in(hits, term_count, span) <= terms_in_any(hits, term_count, result)
@@ -60,7 +60,7 @@ fn choose_one_by_one(
   claim result.0.size <= count and are_in_text_order(result.0)
   claim every core in result.0 { is_snug(core, hits, limit) }
   claim every core in result.0 { paragraphs.is_clear(core.start, core.end) }
-  claim result.0.sum(core => core.end - core.start + gap) <= limit + gap
+  claim length_with_gaps(result.0, gap) <= limit + gap
   claim result.1 <= terms_in_any(hits, term_count, result.0)
 
   var cores = List<Span>(), room = Int(limit), starts = Starts.new(term_count)
@@ -71,7 +71,7 @@ fn choose_one_by_one(
   while cores.size < count {
     invariant are_in_text_order(cores) and every each in cores { is_snug(each, hits, limit) }
     invariant -gap <= room <= limit
-    invariant room == limit - cores.sum(each => each.end - each.start + gap)
+    invariant room == limit - length_with_gaps(cores, gap)
     invariant is_sorted_by_end(fresh) and every hit in fresh { hits.has(hit) }
     invariant every hit in fresh {
       every each in cores { are_apart(each, hit.span) }

@@ -1,6 +1,6 @@
 // Turns a preview's cores into its passages.
 import ./paragraphs { Paragraphs }
-import ./span { Span, are_in_text_order }
+import ./span { Span, are_in_text_order, length_with_gaps }
 import ./surroundings
 import ./widening { is_whole_characters, is_whole_words }
 
@@ -19,8 +19,8 @@ pub fn arrange(
 ) -> List<Extent> {
   proved require are_in_text_order(cores), paragraphs.text_size == text.size
   proved require every core in cores { core.start < core.end and is_whole_characters(text, core) }
-  proved require cores.sum(core => core.end - core.start + gap) <= limit + gap
-  claim result.size <= cores.size and length_with_gaps(result, gap) <= limit + gap
+  proved require length_with_gaps(cores, gap) <= limit + gap
+  claim result.size <= cores.size and length_with_gaps(spans_of(result), gap) <= limit + gap
   claim are_in_order(result) and are_parted(result, paragraphs, gap)
   claim every extent in result {
     adds_at_most(extent, context) and has_clear_context(extent, paragraphs)
@@ -54,7 +54,7 @@ fn join(extents: [Extent], paragraphs: Paragraphs, gap: Size) -> List<Extent> {
   proved require every extent in extents { extent.span.end <= paragraphs.text_size }
   claim result.size <= extents.size and are_in_order(result) and are_parted(result, paragraphs, gap)
   claim if are_clear(extents, paragraphs) { are_clear(result, paragraphs) }
-  claim length_with_gaps(result, gap) <= length_with_gaps(extents, gap)
+  claim length_with_gaps(spans_of(result), gap) <= length_with_gaps(spans_of(extents), gap)
   claim every extent in extents {
     any each in result { each.core.covers(extent.core) }
   }
@@ -63,7 +63,8 @@ fn join(extents: [Extent], paragraphs: Paragraphs, gap: Size) -> List<Extent> {
 
   var joined = List<Extent>()
   for done, extent in extents {
-    invariant length_with_gaps(joined, gap) <= length_with_gaps(extents[..done], gap)
+    invariant length_with_gaps(spans_of(joined), gap)
+      <= length_with_gaps(spans_of(extents[..done]), gap)
 
     // Joining two passages takes in only the text between them, which has just been tested.
     invariant if are_clear(extents, paragraphs) { are_clear(joined, paragraphs) }
@@ -92,7 +93,7 @@ fn share_context(
   gap: Size,
   is_boundary: fn(Str, Size) -> Bool,
 ) {
-  proved require are_in_order(extents), length_with_gaps(extents, gap) <= limit + gap
+  proved require are_in_order(extents), length_with_gaps(spans_of(extents), gap) <= limit + gap
   proved require every extent in extents { is_whole_characters(text, extent.span) }
   proved require every extent in extents { extent.span == extent.core }
   proved require paragraphs.text_size == text.size
@@ -100,7 +101,7 @@ fn share_context(
     each.span.end <= text.size and has_clear_context(each, paragraphs)
   }
 
-  claim are_in_order(extents) and length_with_gaps(extents, gap) <= limit + gap
+  claim are_in_order(extents) and length_with_gaps(spans_of(extents), gap) <= limit + gap
   claim extents.size == old extents.size and every each in extents { adds_at_most(each, context) }
   claim every i, given in old extents { extents[i].core == given.core }
   claim every i, given in old extents {
@@ -113,14 +114,14 @@ fn share_context(
   var unused = limit + gap
   for done, extent in extents {
     // With `sum` in place of this loop, an importer can't prove that it doesn't overflow.
-    invariant unused == limit + gap - length_with_gaps(extents[..done], gap)
-    invariant unused >= length_with_gaps(extents[done..], gap)
+    invariant unused == limit + gap - length_with_gaps(spans_of(extents[..done]), gap)
+    invariant unused >= length_with_gaps(spans_of(extents[done..]), gap)
 
     unused -= extent.span.size() + gap
   }
 
   for i in 0..extents.size {
-    invariant 0 <= unused == limit + gap - length_with_gaps(extents, gap)
+    invariant 0 <= unused == limit + gap - length_with_gaps(spans_of(extents), gap)
     invariant are_in_order(extents)
     invariant every j in i..extents.size { extents[j] == (old extents)[j] }
 
@@ -142,10 +143,7 @@ fn share_context(
 
 // The claims above are written in terms of these definitions.
 
-// The length of the passages, with a gap after each.
-pub spec fn length_with_gaps(extents: [Extent], gap: Int) -> Int {
-  extents.sum(extent => extent.span.end - extent.span.start + gap)
-}
+pub spec fn spans_of(extents: [Extent]) -> [Span] { extents.map(extent => extent.span) }
 
 // Whether each passage holds a core that isn't empty, and they're in order.
 pub spec fn are_in_order(extents: [Extent]) -> Bool {

@@ -2,7 +2,7 @@
 import ./counting { count_terms, mark_terms, terms_in_any }
 import ./hits { Hit, covered_by, ending_in, is_snug, is_sorted_by_end }
 import ./paragraphs { Paragraphs, is_in_paragraph }
-import ./span { Span, are_in_text_order }
+import ./span { Span, are_in_text_order, length_with_gaps }
 import ./sweep { Window }
 
 // Cuts the window at its blank lines, and returns the parts that each add a term to those before.
@@ -26,9 +26,7 @@ pub fn part_window(
     }
   }
 
-  claim if result is some(cores) {
-    cores.sum(core => core.end - core.start + gap) <= limit + gap
-  }
+  claim if result is some(cores) { length_with_gaps(cores, gap) <= limit + gap }
 
   claim if result is some(cores) { window.terms <= terms_in_any(hits, term_count, cores) }
 

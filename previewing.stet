@@ -2,10 +2,10 @@
 import ./choosing
 import ./counting { count_terms, growing_keeps_terms, terms_in_any }
 import ./hits { Hit, is_sorted_by_end, terms_in }
-import ./layout { Extent, adds_at_most, are_in_order, length_with_gaps }
+import ./layout { Extent, adds_at_most, are_in_order, spans_of }
 import ./paragraphs { Paragraphs, meets_blank_line }
 import ./parting
-import ./span { Span }
+import ./span { Span, length_with_gaps }
 import ./surroundings
 import ./sweep { best_window }
 import ./widening { is_whole_characters, is_whole_words }
@@ -25,7 +25,7 @@ pub fn place(
   proved require is_sorted_by_end(hits), every hit in hits { hit.term < term_count }
   proved require every hit in hits { hit.span.start < hit.span.end <= text.size }
   proved require every hit in hits { is_whole_characters(text, hit.span) }
-  claim result.size <= count and length_with_gaps(result, gap) <= limit + gap
+  claim result.size <= count and length_with_gaps(spans_of(result), gap) <= limit + gap
   claim are_in_order(result) and every extent in result { adds_at_most(extent, context) }
   claim every j in 0..result.size {
     every i in 0..j {
@@ -43,8 +43,7 @@ pub fn place(
 
   claim every other: Span {
     if other.size() <= limit {
-      terms_in(hits, term_count, other)
-        <= terms_in_any(hits, term_count, result.map(extent => extent.span))
+      terms_in(hits, term_count, other) <= terms_in_any(hits, term_count, spans_of(result))
     }
   }
 
@@ -77,7 +76,7 @@ pub fn place(
   parts =
     parting.part_window(best, hits, term_count, paragraphs, limit, count, gap) else [best.span]
   instead = layout.arrange(text, paragraphs, parts, limit, context, gap, is_boundary)
-  proof growing_keeps_terms(hits, term_count, parts, instead.map(extent => extent.span))
+  proof growing_keeps_terms(hits, term_count, parts, spans_of(instead))
   instead
 }
 

@@ -33,3 +33,8 @@ pub spec fn are_in_text_order(spans: [Span]) -> Bool {
     every i in 0..j { spans[i].end <= spans[j].start }
   }
 }
+
+// The length of the spans, with a gap after each.
+pub spec fn length_with_gaps(spans: [Span], gap: Int) -> Int {
+  spans.sum(span => span.end - span.start + gap)
+}
