@@ -125,19 +125,12 @@ fn share_context(
     invariant are_in_order(extents)
     invariant every j in i..extents.size { extents[j] == (old extents)[j] }
 
-    before = extents[i].span
-    free_start = if i > 0 { extents[i - 1].span.end } else { 0 }
-    free_end = if i + 1 < extents.size { extents[i + 1].span.start } else { text.size }
-    origin = paragraphs.around(before.start).start
-    room = Span {
-      start: max(max(free_start, origin), before.start - context),
-      end: min(min(free_end, paragraphs.around(before.end).end), before.end + context),
-    }
-
+    core = extents[i].span
+    (previous, next) = (extents.get(i - 1)?.span, extents.get(i + 1)?.span)
+    room = surroundings.room_around(core, previous, next, paragraphs.around_span(core), context)
     offer = unused / (extents.size - i)
-    extents[i].span =
-      surroundings.grow(text, before, room, origin, before.size() + offer, is_boundary)
-    unused -= extents[i].span.size() - before.size()
+    extents[i].span = surroundings.grow(text, core, room, core.size() + offer, is_boundary)
+    unused -= extents[i].span.size() - core.size()
   }
 }
 

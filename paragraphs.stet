@@ -47,6 +47,12 @@ pub fn Paragraphs.around(self, at: Size) -> Span {
   if at <= end { Span { start, end } } else { Span { start: at, end: at } }
 }
 
+// Returns the span, with all the text that can be reached from either of its ends. That's its
+// paragraph, unless it crosses a blank line.
+pub fn Paragraphs.around_span(self, span: Span) -> Span {
+  Span { start: @around(span.start).start, end: @around(span.end).end }
+}
+
 // Whether the span holds no part of a blank line.
 pub fn Paragraphs.is_unbroken(self, span: Span) -> Bool {
   claim if span.end <= @text_size { result == @is_clear(span.start, span.end) }

@@ -3,6 +3,22 @@ import unicode
 import ./span { Span, are_apart, never_overlap }
 import ./widening { is_aligned, is_edge, is_whole_words }
 
+// The text that a core may grow into. `has_opening` says that it starts where the text or a
+// paragraph does, so punctuation that's there closed no word.
+pub data Room { span: Span, has_opening: Bool }
+
+// Returns the room that's within `context` of the core, between its neighbors, and inside `bounds`,
+// which is the whole text or the core's paragraph.
+pub fn room_around(core: Span, previous: Span?, next: Span?, bounds: Span, context: Size) -> Room {
+  proved require bounds.covers(core)
+  proved require if previous is some(span) { span.end <= core.start }
+  proved require if next is some(span) { core.end <= span.start }
+
+  start = max(max(bounds.start, previous?.end else bounds.start), core.start - context)
+  end = min(min(bounds.end, next?.start else bounds.end), core.end + context)
+  Room { span: Span { start, end }, has_opening: start == bounds.start }
+}
+
 // Returns each core with up to `context` bytes added on either side, as far as `limit` allows. The
 // cores mustn't be empty or overlap. Text between two of them goes to the one that's listed first.
 pub fn add_context(
@@ -25,6 +41,7 @@ pub fn add_context(
     if is_whole_words(text, core, is_boundary) { is_whole_words(text, result[i], is_boundary) }
   }
 
+  whole = Span { start: 0, end: text.size }
   var taken = copy cores, grown = List<Span>()
   taken.sort_by_int(core => core.start)
   for done, core in cores {
@@ -42,14 +59,8 @@ pub fn add_context(
 
     place = taken.partition_point(other => other.start < core.start)
     prove place < taken.size and taken[place] == core
-    free_start = if place > 0 { taken[place - 1].end } else { 0 }
-    free_end = if place + 1 < taken.size { taken[place + 1].start } else { text.size }
-    room = Span {
-      start: max(free_start, core.start - context),
-      end: min(free_end, core.end + context),
-    }
-
-    taken[place] = grow(text, core, room, origin: 0, limit, is_boundary)
+    room = room_around(core, taken.get(place - 1), taken.get(place + 1), whole, context)
+    taken[place] = grow(text, core, room, limit, is_boundary)
     grown.push(taken[place])
   }
 
@@ -61,49 +72,61 @@ pub fn add_context(
 pub fn opening(text: Str, limit: Size, is_boundary: fn(Str, Size) -> Bool) -> Span {
   claim result.size() <= limit and is_whole_words(text, result, is_boundary)
 
-  start = start_between(text, 0, text.size, origin: 0, is_boundary)
+  start = tidy_start(text, 0, text.size, is_cut: false, is_boundary)
   Span { start, end: end_between(text, start, min(text.size, start + limit), is_boundary) }
 }
 
 // Each side is offered half of the spare length, and then whatever the other side didn't use.
-// `origin` is where the text or the paragraph starts, so punctuation that's there closed no word.
 pub fn grow(
   text: Str,
   core: Span,
-  room: Span,
-  origin: Size,
+  room: Room,
   limit: Size,
   is_boundary: fn(Str, Size) -> Bool,
 ) -> Span {
-  proved require room.covers(core) and core.size() <= limit
+  proved require room.span.covers(core) and core.size() <= limit
   proved require text.is_boundary(core.start), text.is_boundary(core.end)
-  claim room.covers(result) and result.covers(core) and result.size() <= limit
+  claim room.span.covers(result) and result.covers(core) and result.size() <= limit
   claim if is_whole_words(text, core, is_boundary) { is_whole_words(text, result, is_boundary) }
 
   half = (limit - core.size()) / 2
-  fair_start =
-    start_between(text, max(room.start, core.start - half), core.start, origin, is_boundary)
-  end = end_between(text, core.end, min(room.end, fair_start + limit), is_boundary)
-  start = start_between(text, max(room.start, end - limit), core.start, origin, is_boundary)
+  fair_start = room.start_between(text, core.start - half, core.start, is_boundary)
+  end = end_between(text, core.end, min(room.span.end, fair_start + limit), is_boundary)
+  start = room.start_between(text, end - limit, core.start, is_boundary)
   Span { start, end }
 }
 
-// Returns the earliest good place to start in low..=high, where `high` is an edge.
-fn start_between(
+// Returns the room's earliest good place to start in low..=high, where `high` is an edge.
+fn Room.start_between(
+  self,
   text: Str,
-  low: Size,
+  low: Int,
   high: Size,
-  origin: Size,
   is_boundary: fn(Str, Size) -> Bool,
 ) -> Size {
-  proved require low <= high, text.is_boundary(high)
-  claim low <= result <= high
+  proved require max(@span.start, low) <= high, text.is_boundary(high)
+  claim max(@span.start, low) <= result <= high
   claim result == high or is_aligned(text, result, is_boundary)
 
-  var at = low
+  var at = max(@span.start, low)
   while at < high and not is_edge(text, at, is_boundary) { at += 1 }
-  tidy = high - without_leftovers(text[at..high], is_cut: at > origin).size
-  if is_edge(text, tidy, is_boundary) { tidy } else { at }
+  tidy_start(text, at, high, is_cut: at > @span.start or not @has_opening, is_boundary)
+}
+
+// Moves `start` past the leftovers before `high`, if the boundary test allows a cut there.
+fn tidy_start(
+  text: Str,
+  start: Size,
+  high: Size,
+  is_cut: Bool,
+  is_boundary: fn(Str, Size) -> Bool,
+) -> Size {
+  proved require start <= high, text.is_boundary(start), text.is_boundary(high)
+  claim start <= result <= high
+  claim result == start or is_aligned(text, result, is_boundary)
+
+  tidy = high - without_leftovers(text[start..high], is_cut).size
+  if is_edge(text, tidy, is_boundary) { tidy } else { start }
 }
 
 // Returns the latest good place to end in low..=high, where `low` is an edge.
