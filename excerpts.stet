@@ -4,6 +4,7 @@
 
 pub module
 
+part definitions, highlighting, numbering
 part proofs/excerpts, proofs/highlights, proofs/order
 
 import ./counting
@@ -344,326 +345,4 @@ pub fn is_word_boundary(text: Str, at: Size) -> Bool {
   claim terminates
 
   words.is_boundary(text, at)
-}
-
-// Reports the earliest bad match in the text, so that even a failure doesn't depend on their order.
-fn check_matches<Term>(text: Str, matches: [Match<Term>]) fails BadMatch {
-  claim fails == matches.any(each => not is_range_of(text, each.start, each.end))
-  claim if fails BadMatch(named) { is_earliest_bad(text, matches, named) }
-
-  bad = matches.filter_map(each => {
-    if text.slice(each.start, each.end) is none { some((each.start, each.end)) } else { none }
-  })
-
-  if bad.min() is some((start, end)) { fail BadMatch { start, end } }
-}
-
-// Returns a hit for each match that isn't empty, and the terms that the hits' numbers stand for.
-fn widened_hits<Term: Key + Copy>(
-  text: Str,
-  matches: [Match<Term>],
-  is_boundary: fn(Str, Size) -> Bool,
-) -> (List<Hit>, List<Term>) {
-  proved require every each in matches { 0 <= each.start <= each.end <= text.size }
-  claim is_sorted_by_end(result.0) and every hit in result.0 { hit.term < result.1.size }
-  claim every hit in result.0 { hit.span.start < hit.span.end <= text.size }
-  claim every hit in result.0 { widening.is_whole_characters(text, hit.span) }
-  claim every hit in result.0 { is_whole_words(text, hit.span, is_boundary) }
-  claim result.1 == distinct_terms(matches)
-  claim are_widened(text, matches, result.0, result.1, is_boundary)
-  claim every window: Span {
-    if is_whole_words(text, window, is_boundary) {
-      terms_in(result.0, result.1.size, window) == terms_covered(matches, window)
-    }
-  }
-
-  var (hits, terms) = number_terms(matches)
-  spec narrow = hits
-  widening.widen(text, edit hits, is_boundary)
-  prove every window: Span {
-    if is_whole_words(text, window, is_boundary) {
-      terms_in(hits, terms.size, window) == terms_covered(matches, window)
-    }
-  } by {
-    widening.keeps_terms(text, narrow, hits, terms.size, window, is_boundary)
-    numbering_keeps_terms(matches, narrow, window)
-  }
-
-  (hits, terms)
-}
-
-fn number_terms<Term: Key + Copy>(matches: [Match<Term>]) -> (List<Hit>, List<Term>) {
-  proved require every each in matches { 0 <= each.start <= each.end <= Size.largest() }
-  claim result.1 == distinct_terms(matches)
-  claim every hit in result.0 {
-    any each in matches { stands_for(hit, each, result.1) }
-  }
-
-  claim every each in matches {
-    each.start == each.end or any hit in result.0 { stands_for(hit, each, result.1) }
-  }
-
-  var hits = List<Hit>(), numbers = Map<Term, Size>()
-  hits.reserve(matches.size)
-  for done, each in matches {
-    invariant numbers.keys() == distinct_terms(matches[..done])
-    invariant every term, number in numbers {
-      number < numbers.size and numbers.keys()[number] == term
-    }
-
-    invariant every hit in hits {
-      any given in matches { stands_for(hit, given, numbers.keys()) }
-    }
-
-    invariant every given in matches[..done] {
-      given.start == given.end or any hit in hits { stands_for(hit, given, numbers.keys()) }
-    }
-
-    next = numbers.size
-    term = numbers.get_or_insert(each.term, next)
-    if each.start != each.end {
-      hits.push(Hit { term, span: Span { start: each.start, end: each.end } })
-    }
-  }
-
-  (hits, numbers.keys())
-}
-
-fn passage_at<Term: Key + Copy>(
-  shown: Span,
-  core: Span,
-  hits: [Hit],
-  terms: [Term],
-) -> Passage<Term> {
-  proved require is_sorted_by_end(hits)
-  proved require every hit in hits { hit.term < terms.size and hit.span.start < hit.span.end }
-  claim result.span == shown and result.core == core
-  claim marks_hits_in(shown, result.highlights, hits, terms)
-  claim are_terms_of_hits_in(shown, result.terms, hits, terms)
-
-  inside = hits_inside(hits, shown)
-  highlights = highlights_of(inside, terms)
-  Passage { span: shown, core, terms: Set.of(inside.map(hit => terms[hit.term])), highlights }
-}
-
-// Returns the hits that the span covers, sorted by their starts.
-fn hits_inside(hits: [Hit], shown: Span) -> List<Hit> {
-  proved require is_sorted_by_end(hits), every hit in hits { hit.span.start < hit.span.end }
-  claim is_sorted_by_start(result) and are_inside(result, hits, shown)
-
-  var inside = covered_by(hits, shown).list()
-  inside.sort_by_int(hit => hit.span.start)
-  inside
-}
-
-// Gives each hit a highlight, which it shares with any that it overlaps.
-fn highlights_of<Term: Key + Copy>(hits: [Hit], terms: [Term]) -> List<Highlight<Term>> {
-  proved require is_sorted_by_start(hits)
-  proved require every hit in hits { hit.term < terms.size and hit.span.start < hit.span.end }
-  claim marks_hits(result, hits, terms)
-
-  var highlights = List<Highlight<Term>>()
-  for done, hit in hits {
-    invariant every highlight in highlights { is_run(highlight.span, hits[..done]) }
-    invariant every each in hits[..done] { is_marked(each, highlights, terms) }
-
-    if edit highlights.last() is some(last) and hit.span.start < last.span.end {
-      last.span.end = max(last.span.end, hit.span.end)
-      last.terms.add(terms[hit.term])
-    } else {
-      highlights.push(Highlight { span: hit.span, terms: Set.of([terms[hit.term]]) })
-    }
-  }
-
-  highlights
-}
-
-// The claims above are written in terms of these definitions.
-
-// The number of distinct terms that have a match wholly inside the window.
-spec fn terms_covered<Term: Key + Copy>(matches: [Match<Term>], window: Span) -> Int {
-  distinct_terms(matches).count(term => has_match(matches, term, window))
-}
-
-// The number of distinct terms that have a match wholly inside one of the passages.
-spec fn terms_shown<Term: Key + Copy>(matches: [Match<Term>], passages: [Passage<Term>]) -> Int {
-  distinct_terms(matches)
-    .count(term => any passage in passages { has_match(matches, term, passage.span) })
-}
-
-spec fn has_match<Term: Key + Copy>(matches: [Match<Term>], term: Term, window: Span) -> Bool {
-  any each in matches { each.term == term and is_inside(each, window) }
-}
-
-// An empty match isn't inside anything.
-spec fn is_inside<Term>(each: Match<Term>, window: Span) -> Bool {
-  window.start <= each.start < each.end <= window.end
-}
-
-// Whether these are exactly the terms that have a match wholly inside the window.
-spec fn are_terms_in<Term: Key + Copy>(
-  terms: Set<Term>,
-  matches: [Match<Term>],
-  window: Span,
-) -> Bool {
-  opaque
-
-  (every term in terms { has_match(matches, term, window) }) and every each in matches {
-    if is_inside(each, window) { terms.has(each.term) }
-  }
-}
-
-// Whether every match that the passage covers is highlighted, and nothing else is.
-spec fn is_highlighted<Term: Key + Copy>(
-  text: Str,
-  matches: [Match<Term>],
-  passage: Passage<Term>,
-  is_boundary: fn(Str, Size) -> Bool,
-) -> Bool {
-  opaque
-
-  are_in_order(passage.highlights)
-    and (every each in matches {
-      if is_inside(each, passage.span) {
-        any highlight in passage.highlights { is_inside(each, highlight.span) }
-      }
-    })
-    and every highlight in passage.highlights {
-      passage.span.covers(highlight.span)
-        and is_matched_words(text, matches, highlight.span, is_boundary)
-        and are_terms_in(highlight.terms, matches, highlight.span)
-    }
-}
-
-spec fn are_in_order<Term: Key + Copy>(highlights: [Highlight<Term>]) -> Bool {
-  every j in 0..highlights.size {
-    every i in 0..j { highlights[i].span.end <= highlights[j].span.start }
-  }
-}
-
-// Whether the window is a word with a match in it, or several words that matches tie together. So
-// it has no word that no match touches, and can't be cut in two without cutting a match.
-spec fn is_matched_words<Term: Key + Copy>(
-  text: Str,
-  matches: [Match<Term>],
-  window: Span,
-  is_boundary: fn(Str, Size) -> Bool,
-) -> Bool {
-  is_whole_words(text, window, is_boundary)
-    and (any each in matches { is_inside(each, window) })
-    and every at in window.start + 1..window.end {
-      if widening.is_aligned(text, at, is_boundary) {
-        any each in matches { is_inside(each, window) and each.start < at < each.end }
-      }
-    }
-}
-
-spec fn distinct_terms<Term: Key + Copy>(matches: [Match<Term>]) -> [Term] {
-  claim every j in 0..result.size {
-    every i in 0..j { result[i] != result[j] }
-  }
-
-  claim every each in matches { result.has(each.term) }
-  claim every term in result {
-    any each in matches { each.term == term }
-  }
-
-  last = matches.last() else return []
-  before = distinct_terms(matches[..matches.size - 1])
-  if before.has(last.term) { before } else { before + [last.term] }
-}
-
-// Whether the window is word-aligned, within the limit, and overlaps none of these passages' cores.
-spec fn is_left<Term: Key + Copy>(
-  text: Str,
-  window: Span,
-  limit: Size,
-  earlier: [Passage<Term>],
-  is_boundary: fn(Str, Size) -> Bool,
-) -> Bool {
-  is_whole_words(text, window, is_boundary)
-    and window.size() <= limit
-    and every passage in earlier { span.are_apart(passage.core, window) }
-}
-
-// Whether `best` covers more terms than `other`, or as many in fewer bytes, or ties and comes
-// first.
-spec fn is_no_worse<Term: Key + Copy>(matches: [Match<Term>], best: Span, other: Span) -> Bool {
-  (terms, other_terms) = (terms_covered(matches, best), terms_covered(matches, other))
-  if terms != other_terms { return terms > other_terms }
-  if best.size() != other.size() { return best.size() < other.size() }
-  best.start <= other.start
-}
-
-// Whether the core is no worse than any window that covers a term, and covers more terms than each
-// of those that holds no part of a blank line.
-spec fn is_worth_crossing<Term: Key + Copy>(
-  text: Str,
-  matches: [Match<Term>],
-  core: Span,
-  limit: Size,
-  is_boundary: fn(Str, Size) -> Bool,
-) -> Bool {
-  every other: Span {
-    if is_whole_words(text, other, is_boundary)
-        and other.size() <= limit
-        and terms_covered(matches, other) > 0 {
-      is_no_worse(matches, core, other)
-        and (meets_blank_line(text, other.start, other.end)
-          or terms_covered(matches, other) < terms_covered(matches, core))
-    }
-  }
-}
-
-spec fn highlights_among<Term: Key + Copy>(pieces: [Piece<Term>]) -> [Highlight<Term>] {
-  pieces.flat_map(piece => if piece is :highlighted(highlight) { [highlight] } else { [] })
-}
-
-// Whether the pieces lead from `start` to `end`, with no byte left out or repeated.
-spec fn run_end_to_end<Term: Key + Copy>(pieces: [Piece<Term>], start: Int, end: Int) -> Bool {
-  if pieces.is_empty() { return start == end }
-  span_of(pieces[0]).start == start
-    and span_of(pieces[pieces.size - 1]).end == end
-    and every i in 1..pieces.size { span_of(pieces[i - 1]).end == span_of(pieces[i]).start }
-}
-
-// Whether the passage or one of its highlights starts or ends at this offset.
-spec fn is_cut_at<Term: Key + Copy>(at: Int, passage: Passage<Term>) -> Bool {
-  at == passage.span.start
-    or at == passage.span.end
-    or any each in passage.highlights { at == each.span.start or at == each.span.end }
-}
-
-spec fn span_of<Term: Key + Copy>(piece: Piece<Term>) -> Span {
-  match piece {
-    :plain(plain) => plain
-    :highlighted(highlight) => highlight.span
-  }
-}
-
-spec fn has_its_context<Term: Key + Copy>(
-  text: Str,
-  passages: [Passage<Term>],
-  limit: Size,
-  context: Size,
-  is_boundary: fn(Str, Size) -> Bool,
-) -> Bool {
-  opaque
-
-  cores = passages.map(passage => passage.core)
-  surroundings.add_context(text, cores, limit, context, is_boundary) returns _
-    and surroundings.add_context(text, cores, limit, context, is_boundary)
-      == passages.map(passage => passage.span)
-}
-
-spec fn is_earliest_bad<Term>(text: Str, matches: [Match<Term>], bad: BadMatch) -> Bool {
-  not is_range_of(text, bad.start, bad.end)
-    and (any each in matches { each.start == bad.start and each.end == bad.end })
-    and every each in matches {
-      is_range_of(text, each.start, each.end) or (bad.start, bad.end) <= (each.start, each.end)
-    }
-}
-
-spec fn is_range_of(text: Str, start: Int, end: Int) -> Bool {
-  0 <= start <= end <= text.size and text.is_boundary(start) and text.is_boundary(end)
 }
