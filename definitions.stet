@@ -2,6 +2,54 @@
 // apart from the code that they judge, or one slip could change both.
 part of excerpts
 
+spec fn are_within_limit<Term: Key + Copy>(passages: [Passage<Term>], limit: Size) -> Bool {
+  every passage in passages { passage.span.size() <= limit }
+}
+
+// Whether each passage is a core that isn't empty, with no more than `context` on either side.
+spec fn hold_their_cores<Term: Key + Copy>(passages: [Passage<Term>], context: Size) -> Bool {
+  every passage in passages {
+    passage.core.size() > 0
+      and passage.span.covers(passage.core)
+      and passage.core.start - passage.span.start <= context
+      and passage.span.end - passage.core.end <= context
+  }
+}
+
+spec fn split_no_word<Term: Key + Copy>(
+  text: Str,
+  passages: [Passage<Term>],
+  is_boundary: fn(Str, Size) -> Bool,
+) -> Bool {
+  every passage in passages {
+    is_whole_words(text, passage.span, is_boundary)
+      and is_whole_words(text, passage.core, is_boundary)
+  }
+}
+
+spec fn have_their_terms<Term: Key + Copy>(
+  matches: [Match<Term>],
+  passages: [Passage<Term>],
+) -> Bool {
+  every passage in passages { are_terms_in(passage.terms, matches, passage.span) }
+}
+
+spec fn have_their_highlights<Term: Key + Copy>(
+  text: Str,
+  matches: [Match<Term>],
+  passages: [Passage<Term>],
+  is_boundary: fn(Str, Size) -> Bool,
+) -> Bool {
+  every passage in passages { is_highlighted(text, matches, passage, is_boundary) }
+}
+
+// This is what lets a caller cut a highlight out of the text with no panic.
+spec fn highlight_whole_characters<Term: Key + Copy>(text: Str, passages: [Passage<Term>]) -> Bool {
+  every passage in passages {
+    every each in passage.highlights { is_range_of(text, each.span.start, each.span.end) }
+  }
+}
+
 // The number of distinct terms that have a match wholly inside the window.
 spec fn terms_covered<Term: Key + Copy>(matches: [Match<Term>], window: Span) -> Int {
   distinct_terms(matches).count(term => has_match(matches, term, window))

@@ -63,40 +63,17 @@ pub fn pick<Term: Key + Copy>(
   context: Size = 0,
   is_boundary: fn(Str, Size) -> Bool = is_word_boundary,
 ) -> List<Passage<Term>> fails BadMatch {
+  // `preview` opens with these same claims. The ones after them are this call's own.
   claim fails == matches.any(each => not is_range_of(text, each.start, each.end))
   claim if fails BadMatch(bad) { is_earliest_bad(text, matches, bad) }
   claim if succeeds { result.size <= count }
-  claim if succeeds {
-    every passage in result {
-      passage.span.size() <= limit and passage.span.covers(passage.core)
-    }
-  }
-
-  claim if succeeds {
-    every passage in result {
-      passage.core.start - passage.span.start <= context
-        and passage.span.end - passage.core.end <= context
-    }
-  }
-
-  claim if succeeds and context == 0 {
-    every passage in result { passage.span == passage.core }
-  }
-
-  claim if succeeds {
-    every passage in result {
-      is_whole_words(text, passage.span, is_boundary)
-        and is_whole_words(text, passage.core, is_boundary)
-    }
-  }
-
-  claim if succeeds {
-    every passage in result {
-      every each in passage.highlights { is_range_of(text, each.span.start, each.span.end) }
-    }
-  }
-
+  claim if succeeds { are_within_limit(result, limit) }
   claim if succeeds { span.never_overlap(result.map(passage => passage.span)) }
+  claim if succeeds { hold_their_cores(result, context) }
+  claim if succeeds { split_no_word(text, result, is_boundary) }
+  claim if succeeds { have_their_terms(matches, result) }
+  claim if succeeds { have_their_highlights(text, matches, result, is_boundary) }
+  claim if succeeds { highlight_whole_characters(text, result) }
 
   // Trying every word-aligned window within the limit finds none better than the first passage.
   claim if succeeds and count > 0 {
@@ -135,14 +112,7 @@ pub fn pick<Term: Key + Copy>(
 
   // Context never brings in a term that the core lacks.
   claim if succeeds {
-    every passage in result {
-      are_terms_in(passage.terms, matches, passage.core)
-        and are_terms_in(passage.terms, matches, passage.span)
-    }
-  }
-
-  claim if succeeds {
-    every passage in result { is_highlighted(text, matches, passage, is_boundary) }
+    every passage in result { are_terms_in(passage.terms, matches, passage.core) }
   }
 
   // Context depends on the matches only through the cores.
@@ -200,9 +170,17 @@ pub fn preview<Term: Key + Copy>(
   is_boundary: fn(Str, Size) -> Bool = is_word_boundary,
   gap: Size = 3,
 ) -> List<Passage<Term>> fails BadMatch {
+  // `pick` opens with these same claims. The ones after them are this call's own.
   claim fails == matches.any(each => not is_range_of(text, each.start, each.end))
   claim if fails BadMatch(bad) { is_earliest_bad(text, matches, bad) }
   claim if succeeds { result.size <= count }
+  claim if succeeds { are_within_limit(result, limit) }
+  claim if succeeds { span.never_overlap(result.map(passage => passage.span)) }
+  claim if succeeds { hold_their_cores(result, context) }
+  claim if succeeds { split_no_word(text, result, is_boundary) }
+  claim if succeeds { have_their_terms(matches, result) }
+  claim if succeeds { have_their_highlights(text, matches, result, is_boundary) }
+  claim if succeeds { highlight_whole_characters(text, result) }
 
   // The line that the caller makes of it is never too long.
   claim if succeeds {
@@ -244,37 +222,6 @@ pub fn preview<Term: Key + Copy>(
       if meets_blank_line(text, passage.core.start, passage.core.end) {
         result.size == 1 and is_worth_crossing(text, matches, passage.core, limit, is_boundary)
       }
-    }
-  }
-
-  claim if succeeds {
-    every passage in result {
-      passage.core.size() > 0 and passage.span.covers(passage.core)
-    }
-  }
-
-  claim if succeeds {
-    every passage in result {
-      passage.core.start - passage.span.start <= context
-        and passage.span.end - passage.core.end <= context
-    }
-  }
-
-  claim if succeeds {
-    every passage in result {
-      is_whole_words(text, passage.span, is_boundary)
-        and is_whole_words(text, passage.core, is_boundary)
-    }
-  }
-
-  claim if succeeds {
-    every passage in result { are_terms_in(passage.terms, matches, passage.span) }
-  }
-
-  claim if succeeds {
-    every passage in result {
-      is_highlighted(text, matches, passage, is_boundary)
-        and every each in passage.highlights { is_range_of(text, each.span.start, each.span.end) }
     }
   }
 
