@@ -22,7 +22,7 @@ pub fn choose_cores(
   proved require is_sorted_by_end(hits), every hit in hits { hit.term < term_count }
   proved require every hit in hits { hit.span.start < hit.span.end <= paragraphs.text_size }
   proved require is_snug(best.span, hits, limit),
-    best.terms == terms_in(hits, term_count, best.span)
+    best.covered_count == terms_in(hits, term_count, best.span)
   proved require sweep.is_unbeaten(best, hits, term_count, 0, limit)
   claim result.size <= count and are_in_text_order(result)
   claim every core in result { paragraphs.is_clear(core.start, core.end) }
@@ -40,10 +40,10 @@ pub fn choose_cores(
     single = best_in_paragraphs(edit starts, hits, paragraphs, 0, limit) else return []
   }
 
-  (cores, terms) = choose_one_by_one(hits, term_count, paragraphs, limit, count, gap)
+  (cores, covered_count) = choose_one_by_one(hits, term_count, paragraphs, limit, count, gap)
 
   // Unbroken text reads better, so it wins a tie.
-  if single.terms >= terms { [single.span] } else { cores }
+  if single.covered_count >= covered_count { [single.span] } else { cores }
 }
 
 // Gives each core a share of the room that's left. Returns them, and how many terms they cover.

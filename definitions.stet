@@ -159,8 +159,8 @@ spec fn is_left<Term: Key + Copy>(
 // Whether `best` covers more terms than `other`, or as many in fewer bytes, or ties and comes
 // first.
 spec fn is_no_worse<Term: Key + Copy>(matches: [Match<Term>], best: Span, other: Span) -> Bool {
-  (terms, other_terms) = (terms_covered(matches, best), terms_covered(matches, other))
-  if terms != other_terms { return terms > other_terms }
+  (best_count, other_count) = (terms_covered(matches, best), terms_covered(matches, other))
+  if best_count != other_count { return best_count > other_count }
   if best.size() != other.size() { return best.size() < other.size() }
   best.start <= other.start
 }

@@ -119,27 +119,30 @@ pub fn pick<Term: Key + Copy>(
   claim if succeeds { has_its_context(text, result, limit, context, is_boundary) }
 
   check_matches(text, matches)
-  (hits, terms) = widened_hits(text, matches, is_boundary)
-  windows = ranking.best_windows(hits, terms.size, text.size, limit, count)
+  (hits, vocabulary) = widened_hits(text, matches, is_boundary)
+  windows = ranking.best_windows(hits, vocabulary.size, text.size, limit, count)
 
   cores = windows.map(window => window.span)
   spans = surroundings.add_context(text, cores, limit, context, is_boundary)
-  passages = List.filled_by(cores.size, rank => passage_at(spans[rank], cores[rank], hits, terms))
+  passages =
+    List.filled_by(cores.size, rank => passage_at(spans[rank], cores[rank], hits, vocabulary))
   prove passages.map(passage => passage.core) == cores
   prove passages.map(passage => passage.span) == spans
-  proof ranks_carry_over(text, matches, limit, passages, windows, hits, terms.size, is_boundary)
+  proof ranks_carry_over(
+    text, matches, limit, passages, windows, hits, vocabulary.size, is_boundary,
+  )
   prove every passage in passages {
     is_highlighted(text, matches, passage, is_boundary)
       and every each in passage.highlights { is_range_of(text, each.span.start, each.span.end) }
   } by {
-    highlights_carry_over(text, matches, passage, hits, terms, is_boundary)
+    highlights_carry_over(text, matches, passage, hits, vocabulary, is_boundary)
   }
 
   prove every rank, passage in passages {
     are_terms_in(passage.terms, matches, passage.core)
       and are_terms_in(passage.terms, matches, passage.span)
   } by {
-    terms_carry_over(text, matches, passage, hits, terms, is_boundary)
+    terms_carry_over(text, matches, passage, hits, vocabulary, is_boundary)
     prove is_left(text, passage.span, limit, passages[..rank], is_boundary)
     context_adds_no_term(matches, passage)
   }
@@ -228,22 +231,22 @@ pub fn preview<Term: Key + Copy>(
   check_matches(text, matches)
   if count == 0 { return [] }
 
-  (hits, terms) = widened_hits(text, matches, is_boundary)
-  extents = previewing.place(text, hits, terms.size, limit, count, context, gap, is_boundary)
-  passages = extents.map(extent => passage_at(extent.span, extent.core, hits, terms))
+  (hits, vocabulary) = widened_hits(text, matches, is_boundary)
+  extents = previewing.place(text, hits, vocabulary.size, limit, count, context, gap, is_boundary)
+  passages = extents.map(extent => passage_at(extent.span, extent.core, hits, vocabulary))
   prove every i, extent in extents {
     passages[i].span == extent.span and passages[i].core == extent.core
   }
 
   spec spans = extents.map(extent => extent.span)
-  proof shown_terms_carry_over(text, matches, passages, spans, hits, terms, is_boundary)
+  proof shown_terms_carry_over(text, matches, passages, spans, hits, vocabulary, is_boundary)
   prove every passage in passages {
     are_terms_in(passage.terms, matches, passage.span)
       and is_highlighted(text, matches, passage, is_boundary)
       and every each in passage.highlights { is_range_of(text, each.span.start, each.span.end) }
   } by {
-    terms_carry_over(text, matches, passage, hits, terms, is_boundary)
-    highlights_carry_over(text, matches, passage, hits, terms, is_boundary)
+    terms_carry_over(text, matches, passage, hits, vocabulary, is_boundary)
+    highlights_carry_over(text, matches, passage, hits, vocabulary, is_boundary)
   }
 
   passages

@@ -5,17 +5,17 @@ fn passage_at<Term: Key + Copy>(
   shown: Span,
   core: Span,
   hits: [Hit],
-  terms: [Term],
+  vocabulary: [Term],
 ) -> Passage<Term> {
   proved require is_sorted_by_end(hits)
-  proved require every hit in hits { hit.term < terms.size and hit.span.start < hit.span.end }
+  proved require every hit in hits { hit.term < vocabulary.size and hit.span.start < hit.span.end }
   claim result.span == shown and result.core == core
-  claim marks_hits_in(shown, result.highlights, hits, terms)
-  claim are_terms_of_hits_in(shown, result.terms, hits, terms)
+  claim marks_hits_in(shown, result.highlights, hits, vocabulary)
+  claim are_terms_of_hits_in(shown, result.terms, hits, vocabulary)
 
   inside = hits_inside(hits, shown)
-  highlights = highlights_of(inside, terms)
-  Passage { span: shown, core, terms: Set.of(inside.map(hit => terms[hit.term])), highlights }
+  highlights = highlights_of(inside, vocabulary)
+  Passage { span: shown, core, terms: Set.of(inside.map(hit => vocabulary[hit.term])), highlights }
 }
 
 // Returns the hits that the span covers, sorted by their starts.
@@ -29,21 +29,21 @@ fn hits_inside(hits: [Hit], shown: Span) -> List<Hit> {
 }
 
 // Gives each hit a highlight, which it shares with any that it overlaps.
-fn highlights_of<Term: Key + Copy>(hits: [Hit], terms: [Term]) -> List<Highlight<Term>> {
+fn highlights_of<Term: Key + Copy>(hits: [Hit], vocabulary: [Term]) -> List<Highlight<Term>> {
   proved require is_sorted_by_start(hits)
-  proved require every hit in hits { hit.term < terms.size and hit.span.start < hit.span.end }
-  claim marks_hits(result, hits, terms)
+  proved require every hit in hits { hit.term < vocabulary.size and hit.span.start < hit.span.end }
+  claim marks_hits(result, hits, vocabulary)
 
   var highlights = List<Highlight<Term>>()
   for done, hit in hits {
     invariant every highlight in highlights { is_run(highlight.span, hits[..done]) }
-    invariant every each in hits[..done] { is_marked(each, highlights, terms) }
+    invariant every each in hits[..done] { is_marked(each, highlights, vocabulary) }
 
     if edit highlights.last() is some(last) and hit.span.start < last.span.end {
       last.span.end = max(last.span.end, hit.span.end)
-      last.terms.add(terms[hit.term])
+      last.terms.add(vocabulary[hit.term])
     } else {
-      highlights.push(Highlight { span: hit.span, terms: Set.of([terms[hit.term]]) })
+      highlights.push(Highlight { span: hit.span, terms: Set.of([vocabulary[hit.term]]) })
     }
   }
 

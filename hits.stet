@@ -1,7 +1,8 @@
 // Matches as the search sees them, and which of them lie in a span.
 import ./span { Span }
 
-// A match whose term has been replaced by a number.
+// A match whose term has been replaced by a number, which is below the `term_count` that goes with
+// it.
 pub data Hit { term: Size, span: Span }
 
 // Returns the hits whose last byte is in the span.

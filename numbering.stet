@@ -13,7 +13,8 @@ fn check_matches<Term>(text: Str, matches: [Match<Term>]) fails BadMatch {
   if bad.min() is some((start, end)) { fail BadMatch { start, end } }
 }
 
-// Returns a hit for each match that isn't empty, and the terms that the hits' numbers stand for.
+// Returns a hit for each match that isn't empty, and the vocabulary, which lists the distinct
+// terms. A hit's term is an index into it.
 fn widened_hits<Term: Key + Copy>(
   text: Str,
   matches: [Match<Term>],
@@ -32,19 +33,19 @@ fn widened_hits<Term: Key + Copy>(
     }
   }
 
-  var (hits, terms) = number_terms(matches)
+  var (hits, vocabulary) = number_terms(matches)
   spec narrow = hits
   widening.widen(text, edit hits, is_boundary)
   prove every window: Span {
     if is_whole_words(text, window, is_boundary) {
-      terms_in(hits, terms.size, window) == terms_covered(matches, window)
+      terms_in(hits, vocabulary.size, window) == terms_covered(matches, window)
     }
   } by {
-    widening.keeps_terms(text, narrow, hits, terms.size, window, is_boundary)
+    widening.keeps_terms(text, narrow, hits, vocabulary.size, window, is_boundary)
     numbering_keeps_terms(matches, narrow, window)
   }
 
-  (hits, terms)
+  (hits, vocabulary)
 }
 
 fn number_terms<Term: Key + Copy>(matches: [Match<Term>]) -> (List<Hit>, List<Term>) {

@@ -23,10 +23,10 @@ pub fn best_in_paragraphs(
   claim starts.latest.size == term_count
   claim if result is some(best) { from <= best.span.start and is_snug(best.span, hits, limit) }
   claim if result is some(best) { paragraphs.is_clear(best.span.start, best.span.end) }
-  claim if result is some(best) { best.terms <= terms_in(hits, term_count, best.span) }
+  claim if result is some(best) { best.covered_count <= terms_in(hits, term_count, best.span) }
   claim every span: Span {
     if sweep.fits(span, from, limit) and is_in_paragraph(span, paragraphs) {
-      terms_in(hits, term_count, span) <= (result?.terms else 0)
+      terms_in(hits, term_count, span) <= (result?.covered_count else 0)
     }
   }
 
@@ -44,14 +44,14 @@ pub fn best_in_paragraphs(
       from <= found.span.start
         and is_snug(found.span, hits, limit)
         and paragraphs.is_clear(found.span.start, found.span.end)
-        and found.terms <= terms_in(hits, term_count, found.span)
+        and found.covered_count <= terms_in(hits, term_count, found.span)
     }
 
     invariant every span: Span {
       if sweep.fits(span, from, limit)
           and is_in_paragraph(span, paragraphs)
           and any hit in hits[..done] { span.covers(hit.span) } {
-        best is some(found) and terms_in(hits, term_count, span) <= found.terms
+        best is some(found) and terms_in(hits, term_count, span) <= found.covered_count
       }
     }
 
@@ -65,7 +65,7 @@ pub fn best_in_paragraphs(
           and is_in_paragraph(span, paragraphs)
           and (any hit in swept { span.covers(hit.span) })
           and not any hit in hits[..done] { span.covers(hit.span) } {
-        found is some(window) and terms_in(hits, term_count, span) <= window.terms
+        found is some(window) and terms_in(hits, term_count, span) <= window.covered_count
       }
     } by {
       prove paragraph.covers(span)

@@ -28,7 +28,9 @@ pub fn part_window(
 
   claim if result is some(cores) { length_with_gaps(cores, gap) <= limit + gap }
 
-  claim if result is some(cores) { window.terms <= terms_in_any(hits, term_count, cores) }
+  claim if result is some(cores) {
+    window.covered_count <= terms_in_any(hits, term_count, cores)
+  }
 
   inside = covered_by(hits, window.span).filter(hit => paragraphs.is_unbroken(hit.span))
 
@@ -42,7 +44,7 @@ pub fn part_window(
     mark_terms(edit is_covered, inside, part)
   }
 
-  if count_terms(hits, term_count, cores) >= window.terms { cores } else { none }
+  if count_terms(hits, term_count, cores) >= window.covered_count { cores } else { none }
 }
 
 // Returns, for each paragraph that has hits, the shortest span that holds them all.

@@ -68,7 +68,7 @@ pub fn place(
   extents = layout.arrange(text, paragraphs, cores, limit, context, gap, is_boundary)
   spans = extents.map(extent => extent.span)
   proof growing_keeps_terms(hits, term_count, cores, spans)
-  if count_terms(hits, term_count, spans) >= best.terms { return extents }
+  if count_terms(hits, term_count, spans) >= best.covered_count { return extents }
 
   // A preview never shows fewer terms than the best single passage, so that's used instead, and
   // crosses its blank lines if its parts won't do. The terms are counted last because context may
@@ -92,8 +92,8 @@ pub spec fn may_cross(text: Str, core: Span, hits: [Hit], term_count: Int, limit
   }
 }
 
-spec fn outranks(core: Span, terms: Int, other: Span, other_terms: Int) -> Bool {
-  if terms != other_terms { return terms > other_terms }
+spec fn outranks(core: Span, covered_count: Int, other: Span, other_count: Int) -> Bool {
+  if covered_count != other_count { return covered_count > other_count }
   if core.size() != other.size() { return core.size() < other.size() }
   core.start <= other.start
 }

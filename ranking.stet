@@ -27,7 +27,10 @@ pub fn best_windows(
     every i in 0..j { are_apart(result[i].span, result[j].span) }
   }
 
-  claim every window in result { 0 < window.terms == terms_in(hits, term_count, window.span) }
+  claim every window in result {
+    0 < window.covered_count == terms_in(hits, term_count, window.span)
+  }
+
   claim every rank, window in result {
     is_best_left(window, result[..rank], hits, term_count, text_size, limit)
   }
@@ -46,7 +49,9 @@ pub fn best_windows(
       every each in gaps.items() { are_apart(window.span, each.span) }
     }
 
-    invariant every window in chosen { 0 < window.terms == terms_in(hits, term_count, window.span) }
+    invariant every window in chosen {
+      0 < window.covered_count == terms_in(hits, term_count, window.span)
+    }
 
     // Each window was the best that was left when it was chosen.
     invariant every rank, window in chosen {

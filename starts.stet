@@ -7,8 +7,13 @@ fn is_earlier(a: Start, b: Start) -> Bool { a.at < b.at }
 
 // One hit may lie inside another, so the starts don't arrive in order, and it takes a heap to find
 // the earliest. A start that's been replaced stays in the heap until it comes to the top.
-pub type Starts { pub readonly latest: List<Size?>, pub readonly terms: Size, queue: Heap<Start> }
-  claim @terms == @latest.count(start => start is not none)
+// `known_count` is the number of terms that have a start.
+pub type Starts {
+  pub readonly latest: List<Size?>,
+  pub readonly known_count: Size,
+  queue: Heap<Start>,
+}
+  claim @known_count == @latest.count(start => start is not none)
   claim is_heap(@queue.items(), is_earlier)
   claim every start in @queue.items() { start.term < @latest.size }
   claim every term in 0..@latest.size {
@@ -18,7 +23,7 @@ pub type Starts { pub readonly latest: List<Size?>, pub readonly terms: Size, qu
 pub fn Starts.new(term_count: Size) -> Starts {
   claim result.latest.size == term_count and every start in result.latest { start is none }
 
-  Starts { latest: List<Size?>.filled(term_count, none), terms: 0, queue: Heap() }
+  Starts { latest: List<Size?>.filled(term_count, none), known_count: 0, queue: Heap() }
 }
 
 // Forgets every start. The time depends on how many were added, and not on the number of terms.
@@ -27,7 +32,7 @@ pub fn Starts.clear(edit self) {
 
   for start in @queue.unordered() { @latest[start.term] = none }
   @queue.clear()
-  @terms = 0
+  @known_count = 0
 }
 
 pub fn Starts.add(edit self, term: Size, at: Size) {
@@ -37,7 +42,7 @@ pub fn Starts.add(edit self, term: Size, at: Size) {
   if @latest[term] is some(known) {
     if known >= at { return }
   } else {
-    @terms += 1
+    @known_count += 1
   }
 
   @latest[term] = at
@@ -67,7 +72,7 @@ pub fn Starts.drop_before(edit self, reach: Size) -> Size? {
     if @latest[first.term] == first.at {
       if first.at >= reach { return first.at }
       @latest[first.term] = none
-      @terms -= 1
+      @known_count -= 1
     }
 
     @queue.pop(is_earlier)

@@ -5,11 +5,11 @@ import ./hits { Hit, has_term, is_sorted_by_end, terms_in }
 import ./span { Span }
 import ./starts { Starts }
 
-// `terms` counts the distinct terms that have a hit wholly inside the span.
-pub data Window { span: Span, terms: Size }
+// `covered_count` is the number of distinct terms that have a hit wholly inside the span.
+pub data Window { span: Span, covered_count: Size }
 
 pub fn Window.beats(self, other: Window) -> Bool {
-  if @terms != other.terms { return @terms > other.terms }
+  if @covered_count != other.covered_count { return @covered_count > other.covered_count }
   if @span.size() != other.span.size() { return @span.size() < other.span.size() }
   @span.start < other.span.start
 }
@@ -26,8 +26,8 @@ pub fn best_window_using(edit starts: Starts, hits: [Hit], from: Size, limit: Si
 
   proved require is_sorted_by_end(hits), every hit in hits { hit.term < starts.latest.size }
   claim starts.latest.size == term_count
-  claim if result is some(best) { fits(best.span, from, limit) and best.terms > 0 }
-  claim if result is some(best) { best.terms == terms_in(hits, term_count, best.span) }
+  claim if result is some(best) { fits(best.span, from, limit) and best.covered_count > 0 }
+  claim if result is some(best) { best.covered_count == terms_in(hits, term_count, best.span) }
   claim if result is some(best) {
     any hit in hits { hit.span.start == best.span.start }
   }
@@ -45,7 +45,8 @@ pub fn best_window_using(edit starts: Starts, hits: [Hit], from: Size, limit: Si
     invariant reached == if done == 0 { from } else { max(from, hits[done - 1].span.end - limit) }
     invariant are_latest(starts.latest, hits[..done], reached)
     invariant if best is some(found) {
-      fits(found.span, from, limit) and 0 < found.terms <= terms_in(hits, term_count, found.span)
+      fits(found.span, from, limit)
+        and 0 < found.covered_count <= terms_in(hits, term_count, found.span)
     }
 
     // This is the heart of the proof: so far as the hits already seen go, nothing beats `best`.
@@ -56,7 +57,7 @@ pub fn best_window_using(edit starts: Starts, hits: [Hit], from: Size, limit: Si
     earliest = starts.drop_before(reach)
     spec reached = reach
     if earliest is some(start) {
-      window = Window { span: Span { start, end: hit.span.end }, terms: starts.terms }
+      window = Window { span: Span { start, end: hit.span.end }, covered_count: starts.known_count }
 
       // The window really covers the terms that it counts.
       proof covers_its_terms(starts.latest, hits, done, reach, window.span)
@@ -79,8 +80,8 @@ pub fn best_window_using(edit starts: Starts, hits: [Hit], from: Size, limit: Si
 // The same, for a single sweep over hits whose terms are numbered below `term_count`.
 pub fn best_window(hits: [Hit], term_count: Size, from: Size, limit: Size) -> Window? {
   proved require is_sorted_by_end(hits), every hit in hits { hit.term < term_count }
-  claim if result is some(best) { fits(best.span, from, limit) and best.terms > 0 }
-  claim if result is some(best) { best.terms == terms_in(hits, term_count, best.span) }
+  claim if result is some(best) { fits(best.span, from, limit) and best.covered_count > 0 }
+  claim if result is some(best) { best.covered_count == terms_in(hits, term_count, best.span) }
   claim if result is some(best) {
     any hit in hits { hit.span.start == best.span.start }
   }
@@ -102,9 +103,9 @@ pub spec fn fits(span: Span, from: Int, limit: Int) -> Bool {
 }
 
 // Whether a span that covers this many terms is no better than `best`.
-pub spec fn holds_off(best: Window?, span: Span, terms: Int) -> Bool {
-  found = best else return terms == 0
-  if found.terms != terms { return found.terms > terms }
+pub spec fn holds_off(best: Window?, span: Span, covered_count: Int) -> Bool {
+  found = best else return covered_count == 0
+  if found.covered_count != covered_count { return found.covered_count > covered_count }
   (size, other_size) = (found.span.end - found.span.start, span.end - span.start)
   size < other_size or (size == other_size and found.span.start <= span.start)
 }

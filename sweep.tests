@@ -1,7 +1,7 @@
 fn hit(term: Size, start: Size, end: Size) -> Hit { Hit { term, span: Span { start, end } } }
 
-fn window(start: Size, end: Size, terms: Size) -> Window {
-  Window { span: Span { start, end }, terms }
+fn window(start: Size, end: Size, covered_count: Size) -> Window {
+  Window { span: Span { start, end }, covered_count }
 }
 
 test "more terms beat a shorter window, as long as they fit" {
@@ -39,8 +39,10 @@ test "it finds what trying every window finds" (
   for size in 1..=limit {
     for start in from..12 {
       inside = hits.filter(each => start <= each.span.start and each.span.end <= start + size)
-      terms = Set.of(inside.map(each => each.term)).size
-      if terms > (expected?.terms else 0) { expected = window(start, start + size, terms) }
+      covered_count = Set.of(inside.map(each => each.term)).size
+      if covered_count > (expected?.covered_count else 0) {
+        expected = window(start, start + size, covered_count)
+      }
     }
   }
 

@@ -1,9 +1,9 @@
 // The lemmas that carry the sweep's proof from numbered hits back to the caller's matches.
 part of excerpts
 
-spec fn stands_for<Term: Key + Copy>(hit: Hit, given: Match<Term>, terms: [Term]) -> Bool {
-  hit.term < terms.size
-    and terms[hit.term] == given.term
+spec fn stands_for<Term: Key + Copy>(hit: Hit, given: Match<Term>, vocabulary: [Term]) -> Bool {
+  hit.term < vocabulary.size
+    and vocabulary[hit.term] == given.term
     and given.start == hit.span.start < hit.span.end == given.end
 }
 
@@ -36,7 +36,7 @@ proof fn ranks_carry_over<Term: Key + Copy>(
 ) {
   require passages.size == windows.size
   require every rank, window in windows { passages[rank].core == window.span }
-  require every window in windows { window.terms == terms_covered(matches, window.span) }
+  require every window in windows { window.covered_count == terms_covered(matches, window.span) }
   require every window: Span {
     if is_whole_words(text, window, is_boundary) {
       terms_in(hits, term_count, window) == terms_covered(matches, window)
@@ -72,13 +72,14 @@ proof fn shown_terms_carry_over<Term: Key + Copy>(
   passages: [Passage<Term>],
   cores: [Span],
   hits: [Hit],
-  terms: [Term],
+  vocabulary: [Term],
   is_boundary: fn(Str, Size) -> Bool,
 ) {
-  require terms == distinct_terms(matches), are_widened(text, matches, hits, terms, is_boundary)
+  require vocabulary == distinct_terms(matches),
+    are_widened(text, matches, hits, vocabulary, is_boundary)
   require every core in cores {
     any passage in passages { passage.span.covers(core) }
   }
 
-  claim counting.terms_in_any(hits, terms.size, cores) <= terms_shown(matches, passages)
+  claim counting.terms_in_any(hits, vocabulary.size, cores) <= terms_shown(matches, passages)
 }

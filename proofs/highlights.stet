@@ -6,11 +6,11 @@ spec fn is_widened<Term: Key + Copy>(
   text: Str,
   given: Match<Term>,
   hit: Hit,
-  terms: [Term],
+  vocabulary: [Term],
   is_boundary: fn(Str, Size) -> Bool,
 ) -> Bool {
-  hit.term < terms.size
-    and terms[hit.term] == given.term
+  hit.term < vocabulary.size
+    and vocabulary[hit.term] == given.term
     and 0 <= given.start < given.end <= text.size
     and widening.is_edge_before(text, hit.span.start, given.start, is_boundary)
     and widening.is_edge_after(text, hit.span.end, given.end, is_boundary)
@@ -20,16 +20,17 @@ spec fn are_widened<Term: Key + Copy>(
   text: Str,
   matches: [Match<Term>],
   hits: [Hit],
-  terms: [Term],
+  vocabulary: [Term],
   is_boundary: fn(Str, Size) -> Bool,
 ) -> Bool {
   opaque
 
   (every hit in hits {
-    any each in matches { is_widened(text, each, hit, terms, is_boundary) }
+    any each in matches { is_widened(text, each, hit, vocabulary, is_boundary) }
   })
     and every each in matches {
-      each.start == each.end or any hit in hits { is_widened(text, each, hit, terms, is_boundary) }
+      each.start == each.end
+        or any hit in hits { is_widened(text, each, hit, vocabulary, is_boundary) }
     }
 }
 
@@ -48,11 +49,11 @@ spec fn is_run(window: Span, hits: [Hit]) -> Bool {
 spec fn has_no_other_terms<Term: Key + Copy>(
   highlight: Highlight<Term>,
   hits: [Hit],
-  terms: [Term],
+  vocabulary: [Term],
 ) -> Bool {
   every term in highlight.terms {
     any hit in hits {
-      highlight.span.covers(hit.span) and terms.get(hit.term) == term
+      highlight.span.covers(hit.span) and vocabulary.get(hit.term) == term
     }
   }
 }
@@ -60,10 +61,10 @@ spec fn has_no_other_terms<Term: Key + Copy>(
 spec fn is_marked<Term: Key + Copy>(
   hit: Hit,
   highlights: [Highlight<Term>],
-  terms: [Term],
+  vocabulary: [Term],
 ) -> Bool {
-  hit.term < terms.size and any highlight in highlights {
-    highlight.span.covers(hit.span) and highlight.terms.has(terms[hit.term])
+  hit.term < vocabulary.size and any highlight in highlights {
+    highlight.span.covers(hit.span) and highlight.terms.has(vocabulary[hit.term])
   }
 }
 
@@ -71,12 +72,12 @@ spec fn is_marked<Term: Key + Copy>(
 spec fn marks_hits<Term: Key + Copy>(
   highlights: [Highlight<Term>],
   hits: [Hit],
-  terms: [Term],
+  vocabulary: [Term],
 ) -> Bool {
   are_in_order(highlights)
     and (every highlight in highlights { is_run(highlight.span, hits) })
-    and (every highlight in highlights { has_no_other_terms(highlight, hits, terms) })
-    and every hit in hits { is_marked(hit, highlights, terms) }
+    and (every highlight in highlights { has_no_other_terms(highlight, hits, vocabulary) })
+    and every hit in hits { is_marked(hit, highlights, vocabulary) }
 }
 
 // The same, for the hits that the window covers.
@@ -84,16 +85,16 @@ spec fn marks_hits_in<Term: Key + Copy>(
   window: Span,
   highlights: [Highlight<Term>],
   hits: [Hit],
-  terms: [Term],
+  vocabulary: [Term],
 ) -> Bool {
   opaque
 
   are_in_order(highlights)
     and (every highlight in highlights { window.covers(highlight.span) })
     and (every highlight in highlights { is_run(highlight.span, hits) })
-    and (every highlight in highlights { has_no_other_terms(highlight, hits, terms) })
+    and (every highlight in highlights { has_no_other_terms(highlight, hits, vocabulary) })
     and every hit in hits {
-      if window.covers(hit.span) { is_marked(hit, highlights, terms) }
+      if window.covers(hit.span) { is_marked(hit, highlights, vocabulary) }
     }
 }
 
@@ -103,12 +104,12 @@ proof fn highlights_carry_over<Term: Key + Copy>(
   matches: [Match<Term>],
   passage: Passage<Term>,
   hits: [Hit],
-  terms: [Term],
+  vocabulary: [Term],
   is_boundary: fn(Str, Size) -> Bool,
 ) {
-  require are_widened(text, matches, hits, terms, is_boundary)
+  require are_widened(text, matches, hits, vocabulary, is_boundary)
   require is_whole_words(text, passage.span, is_boundary)
-  require marks_hits_in(passage.span, passage.highlights, hits, terms)
+  require marks_hits_in(passage.span, passage.highlights, hits, vocabulary)
   claim is_highlighted(text, matches, passage, is_boundary)
   claim every each in passage.highlights { is_range_of(text, each.span.start, each.span.end) }
 }
@@ -117,15 +118,17 @@ spec fn are_terms_of_hits_in<Term: Key + Copy>(
   window: Span,
   found: Set<Term>,
   hits: [Hit],
-  terms: [Term],
+  vocabulary: [Term],
 ) -> Bool {
   opaque
 
   (every term in found {
-    any hit in hits { window.covers(hit.span) and terms.get(hit.term) == term }
+    any hit in hits { window.covers(hit.span) and vocabulary.get(hit.term) == term }
   })
     and every hit in hits {
-      if window.covers(hit.span) { hit.term < terms.size and found.has(terms[hit.term]) }
+      if window.covers(hit.span) {
+        hit.term < vocabulary.size and found.has(vocabulary[hit.term])
+      }
     }
 }
 
@@ -134,12 +137,12 @@ proof fn terms_carry_over<Term: Key + Copy>(
   matches: [Match<Term>],
   passage: Passage<Term>,
   hits: [Hit],
-  terms: [Term],
+  vocabulary: [Term],
   is_boundary: fn(Str, Size) -> Bool,
 ) {
-  require are_widened(text, matches, hits, terms, is_boundary)
+  require are_widened(text, matches, hits, vocabulary, is_boundary)
   require is_whole_words(text, passage.span, is_boundary)
-  require are_terms_of_hits_in(passage.span, passage.terms, hits, terms)
+  require are_terms_of_hits_in(passage.span, passage.terms, hits, vocabulary)
   claim are_terms_in(passage.terms, matches, passage.span)
 }
 

@@ -20,7 +20,7 @@ proof fn sweeping_a_paragraph(
   }
 
   require any hit in swept { span.covers(hit.span) and hit.term < term_count }
-  claim found is some(window) and terms_in(hits, term_count, span) <= window.terms
+  claim found is some(window) and terms_in(hits, term_count, span) <= window.covered_count
 
   prove terms_in(hits, term_count, span) <= terms_in(swept, term_count, span)
   prove every hit in swept {

@@ -23,7 +23,7 @@ spec fn is_best_in(best: Window?, part: Span, hits: [Hit], term_count: Int, limi
 }
 
 spec fn has_its_best(gap: Gap, hits: [Hit], term_count: Int, limit: Int) -> Bool {
-  0 < gap.best.terms == terms_in(hits, term_count, gap.best.span)
+  0 < gap.best.covered_count == terms_in(hits, term_count, gap.best.span)
     and is_best_in(gap.best, gap.span, hits, term_count, limit)
 }
 
@@ -90,7 +90,8 @@ proof fn best_gap_wins(
   text_size: Int,
   limit: Int,
 ) {
-  require hold_the_rest(gaps, taken, hits, term_count, text_size, limit), best.best.terms > 0
+  require hold_the_rest(gaps, taken, hits, term_count, text_size, limit),
+    best.best.covered_count > 0
   require every gap in gaps { has_its_best(gap, hits, term_count, limit) }
   require every gap in gaps { not has_better_window(gap, best) }
   claim is_best_left(best.best, taken, hits, term_count, text_size, limit)
