@@ -5,14 +5,14 @@ import ./hits { Hit, ending_in, is_snug, is_sorted_by_end, terms_in }
 import ./span { Span, are_apart }
 import ./sweep { Window, best_window, holds_off, is_unbeaten }
 
-// A stretch of the text that no chosen window touches, and the best window in it.
-data Gap { span: Span, best: Window }
+// A part of the text that no chosen window touches, and the best window in it.
+data Stretch { span: Span, best: Window }
 
-fn has_better_window(a: Gap, b: Gap) -> Bool { a.best.beats(b.best) }
+fn has_better_window(a: Stretch, b: Stretch) -> Bool { a.best.beats(b.best) }
 
 // Returns up to `count` windows. Each is the best that overlaps none of those before it.
 //
-// Choosing a window only changes the gap that it was in, so only that gap is swept again.
+// Choosing a window only changes the stretch that it was in, so only that stretch is swept again.
 pub fn best_windows(
   hits: [Hit],
   term_count: Size,
@@ -39,14 +39,14 @@ pub fn best_windows(
     is_best_left(none, result, hits, term_count, text_size, limit)
   }
 
-  var chosen = List<Window>(), gaps = Heap<Gap>()
-  add_gap(edit gaps, Span { start: 0, end: text_size }, hits, term_count, limit)
+  var chosen = List<Window>(), stretches = Heap<Stretch>()
+  add_stretch(edit stretches, Span { start: 0, end: text_size }, hits, term_count, limit)
   while chosen.size < count {
-    invariant is_heap(gaps.items(), has_better_window)
-    invariant are_sound(gaps.items(), hits, limit)
-    invariant every gap in gaps.items() { has_its_best(gap, hits, term_count, limit) }
+    invariant is_heap(stretches.items(), has_better_window)
+    invariant are_sound(stretches.items(), hits, limit)
+    invariant every stretch in stretches.items() { has_its_best(stretch, hits, term_count, limit) }
     invariant every window in chosen {
-      every each in gaps.items() { are_apart(window.span, each.span) }
+      every each in stretches.items() { are_apart(window.span, each.span) }
     }
 
     invariant every window in chosen {
@@ -58,27 +58,27 @@ pub fn best_windows(
       is_best_left(window, chosen[..rank], hits, term_count, text_size, limit)
     }
 
-    // Nothing is lost: each window that could still be chosen is in one of the gaps.
-    invariant hold_the_rest(gaps.items(), chosen, hits, term_count, text_size, limit)
+    // Nothing is lost: each window that could still be chosen is in one of the stretches.
+    invariant hold_the_rest(stretches.items(), chosen, hits, term_count, text_size, limit)
 
-    spec (earlier_gaps, earlier) = (gaps.items(), chosen)
-    gap = gaps.pop(has_better_window) else break
+    spec (earlier_stretches, earlier) = (stretches.items(), chosen)
+    stretch = stretches.pop(has_better_window) else break
 
-    proof best_gap_wins(gap, earlier_gaps, chosen, hits, term_count, text_size, limit)
-    prove every each in gaps.items() { are_apart(each.span, gap.span) }
-    chosen.push(gap.best)
+    proof best_stretch_wins(stretch, earlier_stretches, chosen, hits, term_count, text_size, limit)
+    prove every each in stretches.items() { are_apart(each.span, stretch.span) }
+    chosen.push(stretch.best)
 
     if chosen.size == count { break }
-    before = Span { start: gap.span.start, end: gap.best.span.start }
-    after = Span { start: gap.best.span.end, end: gap.span.end }
-    add_gap(edit gaps, before, hits, term_count, limit)
-    add_gap(edit gaps, after, hits, term_count, limit)
+    before = Span { start: stretch.span.start, end: stretch.best.span.start }
+    after = Span { start: stretch.best.span.end, end: stretch.span.end }
+    add_stretch(edit stretches, before, hits, term_count, limit)
+    add_stretch(edit stretches, after, hits, term_count, limit)
     proof splitting_loses_nothing(
-      gap,
+      stretch,
       before,
       after,
-      earlier_gaps,
-      gaps.items(),
+      earlier_stretches,
+      stretches.items(),
       earlier,
       hits,
       term_count,
@@ -91,23 +91,31 @@ pub fn best_windows(
 }
 
 // Sweeps a stretch of the text, and keeps it if it has a window.
-fn add_gap(edit gaps: Heap<Gap>, span: Span, hits: [Hit], term_count: Size, limit: Size) {
+fn add_stretch(
+  edit stretches: Heap<Stretch>,
+  span: Span,
+  hits: [Hit],
+  term_count: Size,
+  limit: Size,
+) {
   proved require is_sorted_by_end(hits), every hit in hits { hit.term < term_count }
   proved require every hit in hits { hit.span.start < hit.span.end }
-  proved require is_heap(gaps.items(), has_better_window), are_sound(gaps.items(), hits, limit)
-  proved require every gap in gaps.items() { are_apart(gap.span, span) }
-  claim is_heap(gaps.items(), has_better_window) and are_sound(gaps.items(), hits, limit)
-  claim every gap in (old gaps).items() { gaps.items().has(gap) }
-  claim every gap in gaps.items() {
-    (old gaps).items().has(gap) or (gap.span == span and has_its_best(gap, hits, term_count, limit))
+  proved require is_heap(stretches.items(), has_better_window),
+    are_sound(stretches.items(), hits, limit)
+  proved require every stretch in stretches.items() { are_apart(stretch.span, span) }
+  claim is_heap(stretches.items(), has_better_window) and are_sound(stretches.items(), hits, limit)
+  claim every stretch in (old stretches).items() { stretches.items().has(stretch) }
+  claim every stretch in stretches.items() {
+    (old stretches).items().has(stretch)
+      or (stretch.span == span and has_its_best(stretch, hits, term_count, limit))
   }
 
-  claim is_kept(span, gaps.items(), hits, term_count, limit)
+  claim is_kept(span, stretches.items(), hits, term_count, limit)
 
   found = best_window(ending_in(hits, span), term_count, span.start, limit)
   proof sweeping_a_part(found, span, ending_in(hits, span), hits, term_count, limit)
   best = found else return
-  gaps.push(Gap { span, best }, has_better_window)
+  stretches.push(Stretch { span, best }, has_better_window)
 }
 
 // The claims above are written in terms of these definitions.

@@ -65,21 +65,21 @@ proof fn ranks_carry_over<Term: Key + Copy>(
   }
 }
 
-// Passages that hold a preview's cores show every term that those cover.
+// Passages that hold these spans show every term that the spans cover.
 proof fn shown_terms_carry_over<Term: Key + Copy>(
   text: Str,
   matches: [Match<Term>],
   passages: [Passage<Term>],
-  cores: [Span],
+  spans: [Span],
   hits: [Hit],
   vocabulary: [Term],
   is_boundary: fn(Str, Size) -> Bool,
 ) {
   require vocabulary == distinct_terms(matches),
     are_widened(text, matches, hits, vocabulary, is_boundary)
-  require every core in cores {
-    any passage in passages { passage.span.covers(core) }
+  require every shown in spans {
+    any passage in passages { passage.span.covers(shown) }
   }
 
-  claim counting.terms_in_any(hits, vocabulary.size, cores) <= terms_shown(matches, passages)
+  claim counting.terms_in_any(hits, vocabulary.size, spans) <= terms_shown(matches, passages)
 }

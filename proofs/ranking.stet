@@ -1,13 +1,13 @@
 // The lemmas behind the proof that each window is the best that the earlier ones left.
 part of ranking
 
-// Whether the gaps don't overlap, and each holds its window.
-spec fn are_sound(gaps: [Gap], hits: [Hit], limit: Int) -> Bool {
-  (every gap in gaps {
-    gap.span.covers(gap.best.span) and is_snug(gap.best.span, hits, limit)
+// Whether the stretches don't overlap, and each holds its window.
+spec fn are_sound(stretches: [Stretch], hits: [Hit], limit: Int) -> Bool {
+  (every stretch in stretches {
+    stretch.span.covers(stretch.best.span) and is_snug(stretch.best.span, hits, limit)
   })
-    and every j in 0..gaps.size {
-      every i in 0..j { are_apart(gaps[i].span, gaps[j].span) }
+    and every j in 0..stretches.size {
+      every i in 0..j { are_apart(stretches[i].span, stretches[j].span) }
     }
 }
 
@@ -22,19 +22,26 @@ spec fn is_best_in(best: Window?, part: Span, hits: [Hit], term_count: Int, limi
   }
 }
 
-spec fn has_its_best(gap: Gap, hits: [Hit], term_count: Int, limit: Int) -> Bool {
-  0 < gap.best.covered_count == terms_in(hits, term_count, gap.best.span)
-    and is_best_in(gap.best, gap.span, hits, term_count, limit)
+spec fn has_its_best(stretch: Stretch, hits: [Hit], term_count: Int, limit: Int) -> Bool {
+  0 < stretch.best.covered_count == terms_in(hits, term_count, stretch.best.span)
+    and is_best_in(stretch.best, stretch.span, hits, term_count, limit)
 }
 
-// Whether this part of the text is one of the gaps, or else has no window.
-spec fn is_kept(part: Span, gaps: [Gap], hits: [Hit], term_count: Int, limit: Int) -> Bool {
-  (any gap in gaps { gap.span == part }) or is_best_in(none, part, hits, term_count, limit)
+// Whether this part of the text is one of the stretches, or else has no window.
+spec fn is_kept(
+  part: Span,
+  stretches: [Stretch],
+  hits: [Hit],
+  term_count: Int,
+  limit: Int,
+) -> Bool {
+  (any stretch in stretches { stretch.span == part })
+    or is_best_in(none, part, hits, term_count, limit)
 }
 
-// Whether each free span that covers a term is inside one of the gaps.
+// Whether each free span that covers a term is inside one of the stretches.
 spec fn hold_the_rest(
-  gaps: [Gap],
+  stretches: [Stretch],
   taken: [Window],
   hits: [Hit],
   term_count: Int,
@@ -45,7 +52,7 @@ spec fn hold_the_rest(
 
   every span: Span {
     if is_free(span, taken, text_size, limit) and terms_in(hits, term_count, span) > 0 {
-      any gap in gaps { gap.span.covers(span) }
+      any stretch in stretches { stretch.span.covers(span) }
     }
   }
 }
@@ -80,41 +87,41 @@ proof fn sweeping_a_part(
   }
 }
 
-// The best of the gaps' windows is the best that's left anywhere.
-proof fn best_gap_wins(
-  best: Gap,
-  gaps: [Gap],
+// The best of the stretches' windows is the best that's left anywhere.
+proof fn best_stretch_wins(
+  best: Stretch,
+  stretches: [Stretch],
   taken: [Window],
   hits: [Hit],
   term_count: Int,
   text_size: Int,
   limit: Int,
 ) {
-  require hold_the_rest(gaps, taken, hits, term_count, text_size, limit),
+  require hold_the_rest(stretches, taken, hits, term_count, text_size, limit),
     best.best.covered_count > 0
-  require every gap in gaps { has_its_best(gap, hits, term_count, limit) }
-  require every gap in gaps { not has_better_window(gap, best) }
+  require every stretch in stretches { has_its_best(stretch, hits, term_count, limit) }
+  require every stretch in stretches { not has_better_window(stretch, best) }
   claim is_best_left(best.best, taken, hits, term_count, text_size, limit)
 }
 
-// A span that's in a gap, and doesn't overlap its window, is before that window or after it.
+// A span that's in a stretch, and doesn't overlap its window, is before that window or after it.
 proof fn splitting_loses_nothing(
-  split: Gap,
+  split: Stretch,
   before: Span,
   after: Span,
-  earlier_gaps: [Gap],
-  gaps: [Gap],
+  earlier_stretches: [Stretch],
+  stretches: [Stretch],
   taken: [Window],
   hits: [Hit],
   term_count: Int,
   text_size: Int,
   limit: Int,
 ) {
-  require hold_the_rest(earlier_gaps, taken, hits, term_count, text_size, limit)
-  require every gap in earlier_gaps { gap == split or gaps.has(gap) }
+  require hold_the_rest(earlier_stretches, taken, hits, term_count, text_size, limit)
+  require every stretch in earlier_stretches { stretch == split or stretches.has(stretch) }
   require before.start == split.span.start, before.end == split.best.span.start
   require after.start == split.best.span.end, after.end == split.span.end
-  require is_kept(before, gaps, hits, term_count, limit)
-  require is_kept(after, gaps, hits, term_count, limit)
-  claim hold_the_rest(gaps, taken + [split.best], hits, term_count, text_size, limit)
+  require is_kept(before, stretches, hits, term_count, limit)
+  require is_kept(after, stretches, hits, term_count, limit)
+  claim hold_the_rest(stretches, taken + [split.best], hits, term_count, text_size, limit)
 }
