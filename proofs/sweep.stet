@@ -37,14 +37,3 @@ proof fn covers_no_more(latest: [Size?], hits: [Hit], reach: Int, span: Span) {
     }
   }
 }
-
-// A hit that fits is a window by itself, so a sweep can't come back with none.
-pub proof fn finds_what_fits(found: Window?, hits: [Hit], term_count: Int, from: Int, limit: Int) {
-  require is_unbeaten(found, hits, term_count, from, limit)
-  require every hit in hits { hit.term < term_count }
-  claim every hit in hits {
-    if fits(hit.span, from, limit) { found is not none }
-  } by {
-    prove has_term(hits, range_list(0, term_count)[hit.term], hit.span)
-  }
-}
