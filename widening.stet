@@ -21,6 +21,9 @@ pub fn widen(text: Str, edit hits: [Hit], is_boundary: fn(Str, Size) -> Bool) {
   claim is_sorted_by_end(hits)
   claim every hit in hits { hit.span.start < hit.span.end <= text.size }
   claim every hit in hits { is_whole_characters(text, hit.span) }
+
+  // The next claim says this too, but it calls the caller's test, so it doesn't cover one that
+  // keeps state or uses a port. A hit's term is used as an index whatever the test is.
   claim every hit in hits {
     any given in old hits { hit.term == given.term }
   }
