@@ -19,7 +19,7 @@ pub fn is_boundary(text: Str, at: Int) -> Bool {
 
   if not text.is_boundary(at) { return false }
 
-  // A loose tie may still be inside a grapheme, as it is after a sign that prefixes a number.
+  // A loose tie may still be inside a grapheme, as it is after an Arabic prefix such as U+0600.
   match tie_at(text, at) {
     :apart => true
     :loose => is_in_long_word(text, at) and starts_grapheme(text, at)
@@ -27,6 +27,8 @@ pub fn is_boundary(text: Str, at: Int) -> Bool {
   }
 }
 
+// Returns how the character at `at` is tied to the one before it. The links, the leading point and
+// the minus sign are the marks of README.md's table, and are defined below in the table's order.
 fn tie_at(text: Str, at: Size) -> Tie {
   require text.is_boundary(at)
 
@@ -34,26 +36,31 @@ fn tie_at(text: Str, at: Size) -> Tie {
   if at == 0 { return :apart }
 
   // Returning before the search backward keeps a long run of accents from taking quadratic time.
-  next_role = role(next)
+  (next_role, next_end) = (role(next), at + next_size)
   if next_role == :attached { return :firm }
-  (previous, previous_at) = base_before(text, at) else {
-    return if starts_grapheme(text[..at + next_size], at) { :apart } else { :firm }
-  }
+  (previous, previous_at) = base_before(text, at) else return grapheme_tie(text[..next_end], at)
 
   previous_role = role(previous)
   if is_same_word(previous_role, next_role)
       or is_link(text, previous, previous_at, at)
-      or is_link(text, next, at, at + next_size) {
+      or is_link(text, next, at, next_end) {
     is_loose = gives_way(previous, previous_role) or gives_way(next, next_role)
     return if is_loose { :loose } else { :firm }
   }
 
-  if is_in_sign(text, previous, previous_at, at) { return :firm }
-  if previous == '.' and next_role == :digit and opens_number(text, previous_at) { return :firm }
+  if is_leading_point(text, previous, previous_at, next_role)
+      or is_minus_sign(text, previous, previous_at, at)
+      or is_currency_after_minus(text, previous, previous_at) {
+    return :firm
+  }
 
-  // This keeps CR LF and joined emoji whole. It's given just the two neighbors, because it would
-  // otherwise read back through a whole run of emoji.
-  if starts_grapheme(text[previous_at..at + next_size], at - previous_at) { :apart } else { :firm }
+  // It's given just the two neighbors, or else it would read back through a whole run of emoji.
+  grapheme_tie(text[previous_at..next_end], at - previous_at)
+}
+
+// This keeps CR LF and joined emoji whole.
+fn grapheme_tie(text: Str, at: Int) -> Tie {
+  if starts_grapheme(text, at) { :apart } else { :firm }
 }
 
 // Whether this character stands alone in a word that's too long.
@@ -107,13 +114,19 @@ fn is_link(text: Str, char: Char, start: Size, end: Size) -> Bool {
 
 // Whether this mark is part of a word when it has such a neighbor on each side.
 fn can_link(mark: Char, neighbor: Char) -> Bool {
-  if is_hyphen(mark) or is_apostrophe(mark) {
-    return role(neighbor) is :letter | :digit | :connector
-  }
+  if is_word_link(mark) { return role(neighbor) is :letter | :digit | :connector }
+  if is_number_link(mark) { return role(neighbor) == :digit }
+  is_link_in_other_language(mark, neighbor)
+}
 
-  if is_separator(mark) { return role(neighbor) == :digit }
+fn is_word_link(mark: Char) -> Bool { is_hyphen(mark) or is_apostrophe(mark) }
+
+fn is_number_link(mark: Char) -> Bool { mark == '.' or is_separator(mark) }
+
+fn is_link_in_other_language(mark: Char, neighbor: Char) -> Bool {
   match mark {
-    '.' | '\u{2024}' | '﹒' | '．' | '\u{66c}' => role(neighbor) == :digit
+    // These are other forms of the point, and the Arabic mark that groups digits.
+    '\u{2024}' | '﹒' | '．' | '\u{66c}' => role(neighbor) == :digit
 
     // These are raised dots, as in the Catalan "il·legal".
     '\u{b7}' | '\u{387}' | '\u{2027}' => role(neighbor) == :letter
@@ -131,24 +144,15 @@ fn can_link(mark: Char, neighbor: Char) -> Bool {
   }
 }
 
-fn is_hyphen(char: Char) -> Bool { char is '-' | '\u{2010}' | '\u{2011}' }
-
-fn is_apostrophe(char: Char) -> Bool { char is '\'' | '‘' | '’' | '＇' }
-
-// These are inside a time, a number or a fraction, but may also part the items of a list.
-fn is_separator(char: Char) -> Bool { char is ':' | ',' | '/' | '\u{2044}' | '\u{a0}' }
-
-fn is_currency(char: Char) -> Bool { unicode.category(char) == :currency_symbol }
-
-// Whether the character at start..end is the minus in "-5", or either of the signs in "-$5".
-fn is_in_sign(text: Str, char: Char, start: Size, end: Size) -> Bool {
-  if not is_currency(char) { return is_minus(text, char, start, end) }
-  base_before(text, start) is some((previous, previous_at))
-    and is_minus(text, previous, previous_at, start)
+// Whether the character at `start` is the point in "$.50", unlike those in "Fig.5" and "so...5".
+fn is_leading_point(text: Str, char: Char, start: Size, next_role: Role) -> Bool {
+  if char != '.' or next_role != :digit { return false }
+  (previous, _) = base_before(text, start) else return true
+  previous != '.' and not is_letter(previous)
 }
 
 // Whether the character at start..end makes a number negative, unlike the dash in "5%-9%".
-fn is_minus(text: Str, char: Char, start: Size, end: Size) -> Bool {
+fn is_minus_sign(text: Str, char: Char, start: Size, end: Size) -> Bool {
   if char is not '-' | '\u{2212}' { return false }
   if base_before(text, start) is some((previous, _)) {
     if not (previous.is_space() or previous is '(' | '[') { return false }
@@ -159,11 +163,21 @@ fn is_minus(text: Str, char: Char, start: Size, end: Size) -> Bool {
   base_after(text, next_end) is some((amount, _)) and role(amount) == :digit
 }
 
-// Whether the point at `at` may open a number, as in "$.50", unlike those in "Fig.5" and "so...5".
-fn opens_number(text: Str, at: Size) -> Bool {
-  (previous, _) = base_before(text, at) else return true
-  previous != '.' and not is_letter(previous)
+// Whether the character at `start` is the currency sign in "-$5".
+fn is_currency_after_minus(text: Str, char: Char, start: Size) -> Bool {
+  is_currency(char)
+    and base_before(text, start) is some((previous, previous_at))
+    and is_minus_sign(text, previous, previous_at, start)
 }
+
+fn is_hyphen(char: Char) -> Bool { char is '-' | '\u{2010}' | '\u{2011}' }
+
+fn is_apostrophe(char: Char) -> Bool { char is '\'' | '‘' | '’' | '＇' }
+
+// These are inside a time, a number or a fraction, but may also part the items of a list.
+fn is_separator(char: Char) -> Bool { char is ':' | ',' | '/' | '\u{2044}' | '\u{a0}' }
+
+fn is_currency(char: Char) -> Bool { unicode.category(char) == :currency_symbol }
 
 // Unlike the role, this takes in Katakana and the scripts without spaces.
 fn is_letter(char: Char) -> Bool {
