@@ -1,5 +1,5 @@
 // Counts the distinct terms that several spans cover between them.
-import ./hits { Hit, covered_by, has_term, is_sorted_by_end, terms_in }
+import ./hits { Hit, has_term, is_sorted_by_end, terms_in, visit_covered }
 import ./span { Span }
 
 // Returns the number of distinct terms that have a hit wholly inside one of the spans.
@@ -29,13 +29,7 @@ pub fn mark_terms(edit is_covered: [Bool], hits: [Hit], span: Span) {
     is_covered[term] == ((old is_covered)[term] or has_term(hits, term, span))
   }
 
-  for hit in covered_by(hits, span) {
-    invariant every each in hits {
-      if span.covers(each.span) { is_covered[each.term] or _rest.remaining().has(each) }
-    }
-
-    is_covered[hit.term] = true
-  }
+  visit_covered(hits, span, hit => { is_covered[hit.term] = true })
 }
 
 // The claims above are written in terms of these definitions.

@@ -23,7 +23,7 @@ fn hits_inside(hits: [Hit], shown: Span) -> List<Hit> {
   proved require is_sorted_by_end(hits), every hit in hits { hit.span.start < hit.span.end }
   claim is_sorted_by_start(result) and are_inside(result, hits, shown)
 
-  var inside = covered_by(hits, shown).list()
+  var inside = covered_by(hits, shown)
   inside.sort_by_int(hit => hit.span.start)
   inside
 }

@@ -18,36 +18,24 @@ pub fn ending_in(hits: [Hit], span: Span) -> [Hit] {
   rest[..rest.partition_point(hit => hit.span.end <= span.end)]
 }
 
-// Returns the hits that are wholly inside the span. It's an iterator so that counting their terms
-// copies nothing.
-pub fn covered_by(hits: [Hit], span: Span) -> Covered {
-  proved require is_sorted_by_end(hits), every hit in hits { hit.span.start < hit.span.end }
-  claim is_sorted_by_end(result.remaining()) and are_inside(result.remaining(), hits, span)
+// Calls `visit` with each hit that's wholly inside the span, for a caller that needs no copy of
+// them.
+pub inline fn visit_covered(hits: [Hit], span: Span, visit: fn(Hit)) {
+  proved require is_sorted_by_end(hits)
 
-  Covered { rest: ending_in(hits, span), span }
-}
-
-pub type Covered { rest: [Hit], span: Span }
-
-pub spec fn Covered.remaining(self) -> [Hit] {
-  opaque
-
-  @rest.filter(hit => @span.covers(hit.span))
-}
-
-pub Covered is Iterator {
-  fn next(edit self) -> Hit? {
-    claim if result is some(hit) {
-      (old self).remaining() == [hit] + @remaining()
-    } else {
-      (old self).remaining().is_empty()
-    }
-
-    at = try @rest.find_where(hit => @span.covers(hit.span))
-    hit = @rest[at]
-    @rest = @rest[at + 1..]
-    hit
+  for hit in ending_in(hits, span) {
+    if span.covers(hit.span) { visit(hit) }
   }
+}
+
+// Returns the hits that are wholly inside the span.
+pub fn covered_by(hits: [Hit], span: Span) -> List<Hit> {
+  proved require is_sorted_by_end(hits), every hit in hits { hit.span.start < hit.span.end }
+  claim is_sorted_by_end(result) and are_inside(result, hits, span)
+
+  var inside = List<Hit>()
+  visit_covered(hits, span, hit => inside.push(hit))
+  inside
 }
 
 // The claims above are written in terms of these definitions.

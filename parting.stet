@@ -32,7 +32,8 @@ pub fn part_window(
     window.covered_count <= terms_in_any(hits, term_count, cores)
   }
 
-  inside = covered_by(hits, window.span).filter(hit => paragraphs.is_unbroken(hit.span))
+  var inside = covered_by(hits, window.span)
+  inside.retain(hit => paragraphs.is_unbroken(hit.span))
 
   var cores = List<Span>(), room = Int(limit), is_covered = List.filled(term_count, false)
   prove every hit in inside { hits.has(hit) }
