@@ -72,7 +72,8 @@ pub fn add_context(
 pub fn opening(text: Str, limit: Size, is_boundary: fn(Str, Size) -> Bool) -> Span {
   claim result.size() <= limit and is_whole_words(text, result, is_boundary)
 
-  start = tidy_start(text, 0, text.size, is_cut: false, is_boundary)
+  whole = Room { span: Span { start: 0, end: text.size }, has_opening: true }
+  start = whole.start_between(text, 0, text.size, is_boundary)
   Span { start, end: end_between(text, start, min(text.size, start + limit), is_boundary) }
 }
 
@@ -110,23 +111,9 @@ fn Room.start_between(
 
   var at = max(@span.start, low)
   while at < high and not is_edge(text, at, is_boundary) { at += 1 }
-  tidy_start(text, at, high, is_cut: at > @span.start or not @has_opening, is_boundary)
-}
-
-// Moves `start` past the leftovers before `high`, if the boundary test allows a cut there.
-fn tidy_start(
-  text: Str,
-  start: Size,
-  high: Size,
-  is_cut: Bool,
-  is_boundary: fn(Str, Size) -> Bool,
-) -> Size {
-  proved require start <= high, text.is_boundary(start), text.is_boundary(high)
-  claim start <= result <= high
-  claim result == start or is_aligned(text, result, is_boundary)
-
-  tidy = high - without_leftovers(text[start..high], is_cut).size
-  if is_edge(text, tidy, is_boundary) { tidy } else { start }
+  is_cut = at > @span.start or not @has_opening
+  tidy = high - without_leftovers(text[at..high], is_cut).size
+  if is_edge(text, tidy, is_boundary) { tidy } else { at }
 }
 
 // Returns the latest good place to end in low..=high, where `low` is an edge.
