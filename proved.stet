@@ -1,7 +1,10 @@
-// A function that takes a closure is only proved for the closures that something gives it. This one
-// gives `pick` a test that may put boundaries anywhere. The package's users can't import it.
+// The calls that the proofs are about. A generic function is only proved for the types and closures
+// that something gives it, so these give `pick` and `preview` the ones that README.md names. They
+// also hold the claims about several calls, such as cutting out passages or changing the order of
+// the matches. The package's users can't import this file.
 import ./excerpts { BadMatch, Match, Passage }
 
+// This test may put boundaries anywhere.
 pub fn pick_with_any_boundaries(
   text: Str,
   matches: [Match<Int>],
@@ -13,11 +16,14 @@ pub fn pick_with_any_boundaries(
   claim never panics
   claim terminates
 
-  excerpts.pick(text, matches, limit, count, context, (whole, at) => {
-    // That it never panics shows that the test is only asked about offsets between two characters.
-    if at == 0 or at >= whole.size or not whole.is_boundary(at) { panic("asked about byte {at}") }
-    boundaries.has(at)
-  })
+  excerpts.pick(
+    text,
+    matches,
+    limit,
+    count,
+    context,
+    (whole, at) => is_listed(whole, at, boundaries),
+  )
 }
 
 pub fn pick_with_default_boundaries(
@@ -33,12 +39,76 @@ pub fn pick_with_default_boundaries(
   excerpts.pick(text, matches, limit, count, context)
 }
 
-// Markup cuts the text at each piece, which would panic if one split a character.
+// Most terms are text.
+pub fn pick_with_text_terms(
+  text: Str,
+  matches: [Match<Text>],
+  limit: Size,
+  count: Size,
+  context: Size,
+) -> List<Passage<Text>> {
+  claim never panics
+  claim terminates
+
+  excerpts.pick(text, matches, limit, count, context)
+}
+
 pub fn cut_out_pieces(text: Str, matches: [Match<Int>], limit: Size, count: Size, context: Size) {
   claim never panics
   claim terminates
 
-  for passage in excerpts.pick(text, matches, limit, count, context) {
+  cut_out(text, excerpts.pick(text, matches, limit, count, context))
+}
+
+pub fn preview_with_any_boundaries(
+  text: Str,
+  matches: [Match<Int>],
+  limit: Size,
+  count: Size,
+  context: Size,
+  boundaries: [Size],
+  gap: Size,
+) -> List<Passage<Int>> {
+  claim never panics
+  claim terminates
+
+  excerpts.preview(
+    text,
+    matches,
+    limit,
+    count,
+    context,
+    gap: gap,
+    is_boundary: (whole, at) => is_listed(whole, at, boundaries),
+  )
+}
+
+// This is also `preview`'s call with text terms and the default boundaries.
+pub fn cut_out_preview(
+  text: Str,
+  matches: [Match<Text>],
+  limit: Size,
+  count: Size,
+  context: Size,
+  gap: Size,
+) {
+  claim never panics
+  claim terminates
+
+  cut_out(text, excerpts.preview(text, matches, limit, count, context, gap: gap))
+}
+
+// Says whether the offset is one of the boundaries. That its callers never panic shows that a test
+// is only asked about offsets between two characters. Without `inline`, the proof of `is_edge`
+// would have to assume that this returns.
+inline fn is_listed(text: Str, at: Size, boundaries: [Size]) -> Bool {
+  if at == 0 or at >= text.size or not text.is_boundary(at) { panic("asked about byte {at}") }
+  boundaries.has(at)
+}
+
+// Markup cuts the text at each piece, which would panic if one split a character.
+fn cut_out<Term: Key + Copy>(text: Str, passages: [Passage<Term>]) {
+  for passage in passages {
     _ = passage.core.of(text)
     _ = passage.span.of(text)
     for piece in passage.pieces() {
@@ -91,60 +161,4 @@ fn agrees(
   second = excerpts.pick(text, b, limit, count, context, is_boundary) catch _ { return false }
   proof excerpts.results_agree(text, a, b, limit, count, first, second, is_boundary)
   first == second
-}
-
-// A generic function is only proved for the types that something gives it, and most terms are text.
-pub fn pick_with_text_terms(
-  text: Str,
-  matches: [Match<Text>],
-  limit: Size,
-  count: Size,
-  context: Size,
-) -> List<Passage<Text>> {
-  claim never panics
-  claim terminates
-
-  excerpts.pick(text, matches, limit, count, context)
-}
-
-// The same goes for `preview`, with any boundaries, and with the default ones and text terms.
-pub fn preview_with_any_boundaries(
-  text: Str,
-  matches: [Match<Int>],
-  limit: Size,
-  count: Size,
-  context: Size,
-  boundaries: [Size],
-  gap: Size,
-) -> List<Passage<Int>> {
-  claim never panics
-  claim terminates
-
-  excerpts.preview(text, matches, limit, count, context, gap: gap, is_boundary: (whole, at) => {
-    if at == 0 or at >= whole.size or not whole.is_boundary(at) { panic("asked about byte {at}") }
-    boundaries.has(at)
-  })
-}
-
-pub fn cut_out_preview(
-  text: Str,
-  matches: [Match<Text>],
-  limit: Size,
-  count: Size,
-  context: Size,
-  gap: Size,
-) {
-  claim never panics
-  claim terminates
-
-  for passage in excerpts.preview(text, matches, limit, count, context, gap: gap) {
-    _ = passage.core.of(text)
-    _ = passage.span.of(text)
-    for piece in passage.pieces() {
-      match piece {
-        :plain(span) => _ = span.of(text)
-        :highlighted(highlight) => _ = highlight.span.of(text)
-      }
-    }
-  }
 }
