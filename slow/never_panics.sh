@@ -79,6 +79,11 @@ release_markup pick "(Int, Bool)" "(1, false)" ", $at_spaces"
 release_markup preview "(Int, Bool)" "(1, false)" ", gap: sizes[3]"
 release_markup preview Str '"fee"' ", gap: sizes[3], $at_spaces"
 
+# This is README.md's sample test.
+sample='is_boundary: (whole, at) => { " \t\r\n".has(whole[at - 1]) or " \t\r\n".has(whole[at]) }'
+release_markup pick Text '"fee"' ", $sample"
+release_markup preview Text '"fee"' ", gap: sizes[3], $sample"
+
 # README.md gives this way to cut out a span, to a program that forbids guards in its own code.
 release <<'END'
 must only panic explicitly
