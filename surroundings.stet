@@ -58,6 +58,8 @@ pub fn add_context(
     }
 
     place = taken.partition_point(other => other.start < core.start)
+
+    // This core hasn't grown yet, so the search finds the core itself.
     prove place < taken.size and taken[place] == core
     room = room_around(core, taken.get(place - 1), taken.get(place + 1), whole, context)
     taken[place] = grow(text, core, room, limit, is_boundary)

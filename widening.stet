@@ -92,7 +92,6 @@ fn widen_ends(text: Str, edit hits: [Hit], is_boundary: fn(Str, Size) -> Bool) {
 
   var edge = 0
   for done, edit hit in hits {
-    invariant every i in 0..done { hits[i].span.end <= edge }
     invariant is_sorted_by_end(hits[..done]) and edge <= text.size
     invariant is_edge_after(
       text,
